@@ -1,0 +1,12 @@
+# Notes
+
+## Open questions
+- **Should two equal annotations that touch stay apart?** SPEC.md doesn't say. Here they become one, which is what heals a cut when its halves are rejoined. So two neighboring words that are both tagged `noun`, with nothing between them, render as one noun. A user who needs them apart gives each annotation an id.
+- **Can an annotation cover no text?** SPEC.md only speaks of the annotations of characters, so here it can't: it's dropped. A corpus that marks a pause or a page break needs a character to carry the mark.
+
+## Rules that must always hold
+1. Styles never change what an edit does to my text. Editing and then stripping gives the same string as stripping and then editing, so a search matches across style boundaries.
+2. Every annotation that's opened is closed, innermost first, wherever I cut.
+3. If I cut a text in two and rejoin it, every character has the same annotations in the same order.
+4. A character that an edit keeps has the annotations that it had, and is rendered inside just those.
+5. Slicing and rendering take at most linear time in the text and its annotations, however deeply they nest.
