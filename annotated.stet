@@ -5,6 +5,8 @@
 
 pub module
 
+part events
+
 // An annotation can be of any type that has `==`. It's copied when a cut falls inside it.
 pub type Annotated<A: Equal + Copy + Owned> {
   // The text with its annotations stripped.

@@ -1,5 +1,5 @@
 // A slow, obvious model of annotated text: a list of characters, each with all of its annotations.
-import annotated { Annotated }
+import annotated { Annotated, Event }
 
 // There are few tags and few characters, so that generated neighbors and searches often match.
 pub type Tag = bold | red | link
@@ -37,7 +37,45 @@ pub fn tagged(plain: Str, tags: [Tag]) -> Annotated<Tag> {
   text
 }
 
-// Expects the text to have just these characters and tags, in the same form as any equal text.
+// Writes a text as markup, such as "<bold>a</bold>b", with a | between two text events in a row.
+pub fn markup(text: Annotated<Tag>) -> Text { markup_of_events(text.render()) }
+
+fn markup_of_events(events: [Event<Tag>]) -> Text {
+  var output = ""
+  for index, event in events {
+    output.add(match event {
+      :open(tag) => "<{tag.name}>"
+      :text(plain) => if index > 0 and events[index - 1] is :text(_) {
+        "|{plain}"
+      } else {
+        "{plain}"
+      }
+      :close(tag) => "</{tag.name}>"
+    })
+  }
+
+  output
+}
+
+// The shortest markup that puts each character inside its tags.
+fn markup_of_cells(cells: [Cell]) -> Text {
+  var output = "", open = List<Tag>()
+  for cell in cells {
+    while open != cell.tags.first_items(open.size) {
+      output.add("</{open[open.size - 1].name}>")
+      _ = open.pop()
+    }
+
+    for tag in cell.tags[open.size..] { output.add("<{tag.name}>") }
+    open = cell.tags
+    output.push_char(cell.symbol.char)
+  }
+
+  for _, tag in reverse open { output.add("</{tag.name}>") }
+  output
+}
+
+// Expects the text to have just these characters and tags, and to render as they should.
 pub fn expect_cells(text: Annotated<Tag>, cells: [Cell]) {
   expect text.plain == plain_of(cells)
   var position = 0
@@ -49,4 +87,6 @@ pub fn expect_cells(text: Annotated<Tag>, cells: [Cell]) {
   }
 
   expect text == text_of(cells)
+  expect markup(text) == markup_of_cells(cells)
+  expect not text.render().has(:text(""))
 }

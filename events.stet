@@ -1,0 +1,68 @@
+// Turns annotated text into open, text and close events, and back.
+
+part of annotated
+
+// A close names its annotation too, so that a renderer can write an end tag without a stack.
+pub type Event<A: Equal + Copy + Owned> = open(A) | text(Str) | close(A)
+
+// Why a list of events doesn't balance.
+pub type Unbalanced =
+  | unexpected_close(Size)  // The event at this index doesn't close the innermost annotation.
+  | unclosed(Size)          // This many annotations are still open at the end.
+
+Unbalanced is Shown {
+  fn text(self) -> Text {
+    match self {
+      :unexpected_close(index) => "event {index} doesn't close the innermost open annotation"
+      :unclosed(count) => "the events end with {count.with_noun("annotation", "annotations")} open"
+    }
+  }
+}
+
+// Returns the text as balanced, properly nested events, which borrow its string. No text event is
+// empty, and an annotation stays open for as long as the nesting allows.
+pub fn Annotated.render(self) -> List<Event<A>> {
+  var events = List<Event<A>>(), open = List<A>()
+  for index, run in @runs {
+    close_down_to(run.kept, edit open, edit events)
+    for annotation in run.opened {
+      events.push(:open(annotation))
+      open.push(annotation)
+    }
+
+    events.push(:text(@plain[run.start..@run_end(index)]))
+  }
+
+  close_down_to(0, edit open, edit events)
+  events
+}
+
+// Builds a text from events, such as a markup parser's, in linear time. It undoes `render`.
+pub fn Annotated.from_events(events: [Event<A>]) -> Annotated<A> fails Unbalanced {
+  // The first `written` annotations in `open` are already open in `text`.
+  var text = Annotated<A>.new(), open = List<A>(), written = 0
+  for index, event in events {
+    match event {
+      :open(annotation) => open.push(annotation)
+      :text(plain) => if not plain.is_empty() {
+        text.push_run(plain, written, open[written..])
+        written = open.size
+      }
+      :close(annotation) => {
+        if open.pop() != annotation { fail Unbalanced.unexpected_close(index) }
+        written = min(written, open.size)
+      }
+    }
+  }
+
+  if not open.is_empty() { fail Unbalanced.unclosed(open.size) }
+  text
+}
+
+fn close_down_to<A: Equal + Copy + Owned>(
+  depth: Size,
+  edit open: List<A>,
+  edit events: List<Event<A>>,
+) {
+  while open.size > depth and open.pop() is some(annotation) { events.push(:close(annotation)) }
+}
