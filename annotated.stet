@@ -5,7 +5,7 @@
 
 pub module
 
-part events
+part cutting, events
 
 // An annotation can be of any type that has `==`. It's copied when a cut falls inside it.
 pub type Annotated<A: Equal + Copy + Owned> {
@@ -42,14 +42,9 @@ pub fn Annotated.annotate(self, annotation: A) -> Annotated<A> {
 // none if that's outside the text.
 pub fn Annotated.annotations_at(self, position: Int) -> List<A>? {
   if position < 0 or position >= @plain.size { return none }
-  var open = List<A>()
-  for run in @runs {
-    if run.start > position { break }
-    open.truncate(run.kept)
-    open.extend(run.opened)
-  }
-
-  open
+  var reader = Reader<A> {}
+  reader.seek(@runs, position)
+  reader.open
 }
 
 // Appends a string that has no annotations.

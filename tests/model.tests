@@ -21,6 +21,9 @@ pub fn string_of(symbols: [Symbol]) -> Text { symbols.map(symbol => "{symbol.cha
 
 pub fn plain_of(cells: [Cell]) -> Text { string_of(cells.map(cell => cell.symbol)) }
 
+// The byte offset at which the cell at `index` starts.
+pub fn offset_of(cells: [Cell], index: Int) -> Int { plain_of(cells[..index]).size }
+
 // The cells, with `outer` around their own tags.
 pub fn inside(outer: [Tag], cells: [Cell]) -> List<Cell> {
   cells.map(cell => Cell { symbol: cell.symbol, tags: outer + cell.tags })
