@@ -15,6 +15,50 @@ pub fn Annotated.split_at(self, position: Int) -> (Annotated<A>, Annotated<A>)? 
   (try @slice(0, position), try @slice(position, @plain.size))
 }
 
+// Returns the offset at which `part` first occurs, whatever annotations it crosses.
+pub fn Annotated.find(self, part: Str) -> Int? { @plain.bytes.find_bytes(part) }
+
+// Splits the text at each `separator`, as Str.split_text does. Empty parts are kept, and an empty
+// separator splits nothing.
+pub fn Annotated.split(self, separator: Str) -> List<Annotated<A>> {
+  var parts = List<Annotated<A>>(), reader = Reader<A> {}, start = 0
+  for part in @plain.split_text(separator) {
+    parts.push(@excerpt(edit reader, start, start + part.size))
+    start += part.size + separator.size
+  }
+
+  parts
+}
+
+// Splits the text into lines, as Str.lines does. A line ends with LF or CR LF, which is left out,
+// as is a byte order mark at the start of the text.
+pub fn Annotated.lines(self) -> List<Annotated<A>> {
+  var lines = List<Annotated<A>>(), reader = Reader<A> {}
+  var start = @plain.size - @plain.trim_prefix("\u{feff}").size
+  for line in @plain.lines() {
+    end = start + line.size
+    lines.push(@excerpt(edit reader, start, end))
+    start = end + if @plain.get(end) == '\r' { 2 } else { 1 }
+  }
+
+  lines
+}
+
+// Removes ASCII whitespace from both ends, as Str.trim does.
+pub fn Annotated.trim(self) -> Annotated<A> { @trim_start().trim_end() }
+
+// Removes ASCII whitespace from the start.
+pub fn Annotated.trim_start(self) -> Annotated<A> {
+  var reader = Reader<A> {}
+  @excerpt(edit reader, @plain.size - @plain.trim_start().size, @plain.size)
+}
+
+// Removes ASCII whitespace from the end.
+pub fn Annotated.trim_end(self) -> Annotated<A> {
+  var reader = Reader<A> {}
+  @excerpt(edit reader, 0, @plain.trim_end().size)
+}
+
 // A place in a text's runs. It only moves forward, so an edit that makes many cuts with one reader
 // replays each run once.
 type Reader<A: Equal + Copy + Owned> {

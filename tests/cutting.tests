@@ -1,5 +1,7 @@
 import annotated { Annotated, concat }
-import ./model { Cell, expect_cells, markup, offset_of, tagged, text_of }
+import ./model {
+  Cell, Pattern, expect_cells, markup, offset_of, split_cells, string_of, tagged, text_of,
+}
 
 test "a cut inside several annotations closes and reopens them all" {
   text = concat([tagged("ab", [:red]), tagged("cdef", [:red, :link, :bold])])
@@ -34,4 +36,49 @@ test "cutting anywhere and rejoining gives the same text" (cells: List<Cell>) {
     expect before == text_of(cells[..index]) and after == text_of(cells[index..])
     expect concat([before, after]) == text
   }
+}
+
+test "a search matches across style boundaries" {
+  text = concat([tagged("a,", [:red]), tagged(" b, c", [:bold])])
+  expect text.find(", b") == 1
+  expect text.find("d") is none
+  expect text.split(", ").map(part => markup(part))
+    == ["<red>a</red>", "<bold>b</bold>", "<bold>c</bold>"]
+}
+
+test "split gives the parts that a string would" (cells: List<Cell>, separator: Pattern) {
+  text = text_of(cells)
+  parts = text.split(string_of(separator))
+  expect parts == split_cells(cells, separator).map(part => text_of(part))
+  expect parts.map(part => part.plain[..]) == text.plain.split_text(string_of(separator))
+}
+
+test "separators don't overlap" {
+  text = concat([tagged("aa", [:red]), tagged("aaa", [:bold])])
+  expect text.split("aa").map(part => markup(part)) == ["", "", "<bold>a</bold>"]
+}
+
+test "each line balances by itself" {
+  text = concat([tagged("\u{feff}a\r", [:red]), tagged("\n\nb\r\r\nc\r", [:bold])])
+  expect text.lines().map(line => markup(line))
+    == ["<red>a</red>", "", "<bold>b\r</bold>", "<bold>c\r</bold>"]
+}
+
+test "lines gives the lines that a string would" (cells: List<Cell>) {
+  text = text_of(cells)
+  expect text.lines().map(line => line.plain) == text.plain.lines().map(line => "{line}")
+
+  has_mark = cells.first()?.symbol == :order_mark
+  rows = split_cells(cells[if has_mark { 1 } else { 0 }..], [:line_feed])
+  for index, line in text.lines() { expect_cells(line, rows[index][..line.plain.char_count()]) }
+}
+
+test "trimming removes just the whitespace at the ends" (cells: List<Cell>) {
+  text = text_of(cells)
+  start = cells.find_where(cell => not cell.symbol.char.is_space()) else cells.size
+  end = (cells.find_last_where(cell => not cell.symbol.char.is_space()) else -1) + 1
+  expect_cells(text.trim_start(), cells[start..])
+  expect_cells(text.trim_end(), cells[..end])
+  expect_cells(text.trim(), cells[min(start, end)..end])
+  expect text.trim().plain == text.plain.trim()
 }

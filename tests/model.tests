@@ -15,6 +15,9 @@ pub table Symbol | char: Char {
   order_mark     | '\u{feff}'
 }
 
+// Something to search for, which is short enough to be found often.
+pub type Pattern = List<Symbol> where it.size <= 2
+
 pub data Cell { symbol: Symbol, tags: List<Tag> }
 
 pub fn string_of(symbols: [Symbol]) -> Text { symbols.map(symbol => "{symbol.char}").join("") }
@@ -27,6 +30,23 @@ pub fn offset_of(cells: [Cell], index: Int) -> Int { plain_of(cells[..index]).si
 // The cells, with `outer` around their own tags.
 pub fn inside(outer: [Tag], cells: [Cell]) -> List<Cell> {
   cells.map(cell => Cell { symbol: cell.symbol, tags: outer + cell.tags })
+}
+
+// The cells between the occurrences of `separator`, which are found from left to right.
+pub fn split_cells(cells: [Cell], separator: [Symbol]) -> List<List<Cell>> {
+  var parts: List<List<Cell>> = [[]], index = 0
+  while index < cells.size {
+    ahead = cells[index..].first_items(separator.size).map(cell => cell.symbol)
+    if not separator.is_empty() and ahead == separator {
+      parts.push([])
+      index += separator.size
+    } else {
+      parts[parts.size - 1].push(cells[index])
+      index += 1
+    }
+  }
+
+  parts
 }
 
 // Builds the real text that the cells stand for.
