@@ -5,7 +5,7 @@
 
 pub module
 
-part cutting, events
+part cutting, events, replacing
 
 // An annotation can be of any type that has `==`. It's copied when a cut falls inside it.
 pub type Annotated<A: Equal + Copy + Owned> {

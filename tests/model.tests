@@ -49,6 +49,13 @@ pub fn split_cells(cells: [Cell], separator: [Symbol]) -> List<List<Cell>> {
   parts
 }
 
+// The outer tags that all of the cells share.
+pub fn shared_tags(cells: [Cell]) -> List<Tag> {
+  var tags = copy cells[0].tags
+  while cells.any(cell => cell.tags.first_items(tags.size) != tags) { _ = tags.pop() }
+  tags
+}
+
 // Builds the real text that the cells stand for.
 pub fn text_of(cells: [Cell]) -> Annotated<Tag> {
   annotated.concat(cells.map(cell => tagged("{cell.symbol.char}", cell.tags)))

@@ -1,0 +1,127 @@
+import annotated { Annotated, concat }
+import ./model {
+  Cell, Pattern, Symbol, Tag, expect_cells, inside, markup, offset_of, shared_tags, split_cells,
+  string_of, tagged, text_of,
+}
+
+test "a replacement goes inside the annotations that enclose the whole match" {
+  text = concat([tagged("in New", [:link, :bold]), tagged(" York now", [:link, :red])])
+  expect markup(text.replace("New York", tagged("Paris", [])))
+    == "<link><bold>in </bold>Paris<red> now</red></link>"
+  expect markup(text.replace("York", tagged("Delhi", [:bold])))
+    == "<link><bold>in New</bold><red> <bold>Delhi</bold> now</red></link>"
+}
+
+test "deleting what separates equal annotations joins them" {
+  text = concat([tagged("a", [:red]), tagged("-", []), tagged("b", [:red])])
+  expect markup(text.replace("-", tagged("", []))) == "<red>ab</red>"
+}
+
+test "a replacement that meets an equal annotation joins it" {
+  text = concat([tagged("a", [:red]), tagged("-", []), tagged("b", [:red])])
+  expect markup(text.replace("-", tagged("+", [:red]))) == "<red>a+b</red>"
+}
+
+test "matches don't overlap, and a replacement isn't searched" {
+  expect markup(tagged("aaa", [:red]).replace("aa", tagged("aaa", [:bold])))
+    == "<red><bold>aaa</bold>a</red>"
+}
+
+// Replaces the first `limit` occurrences of `part` in the model.
+fn replace_cells(cells: [Cell], part: [Symbol], by: [Cell], limit: Int) -> List<Cell> {
+  var replaced = List<Cell>(), at = 0
+  for index, between in split_cells(cells, part) {
+    if index > 0 {
+      matched = cells[at..at + part.size]
+      replaced += if index <= limit { inside(shared_tags(matched), by) } else { copy matched }
+      at += part.size
+    }
+
+    replaced += between
+    at += between.size
+  }
+
+  replaced
+}
+
+test "replace changes what it would in a string" (
+  cells: List<Cell>,
+  part: Pattern,
+  by: List<Cell>,
+) {
+  expect_replaced(cells, part, by)
+}
+
+test "replace agrees with the model on every stretch of the text itself" (
+  cells: List<Cell>,
+  by: List<Cell>,
+) {
+  for start in 0..cells.size {
+    expect_replaced(cells, cells[start..].first_items(3).map(cell => cell.symbol), by)
+  }
+}
+
+fn expect_replaced(cells: [Cell], part: [Symbol], by: [Cell]) {
+  (text, wanted, replacement) = (text_of(cells), string_of(part), text_of(by))
+  everywhere = text.replace(wanted, replacement)
+  expect everywhere.plain == text.plain.replace(wanted, replacement.plain)
+  expect everywhere == text_of(replace_cells(cells, part, by, cells.size))
+
+  once = text.replace_first(wanted, replacement)
+  expect once.plain == text.plain.replace_first(wanted, replacement.plain)
+  expect once == text_of(replace_cells(cells, part, by, 1))
+}
+
+test "replace_range changes just its range" (
+  before: List<Cell>,
+  middle: List<Cell>,
+  after: List<Cell>,
+  by: List<Cell>,
+) {
+  cells = before + middle + after
+  enclosing = if not middle.is_empty() {
+    shared_tags(middle)
+  } else if before.last() is some(previous) and after.first() is some(next) {
+    shared_tags([previous, next])
+  } else {
+    []
+  }
+
+  start = offset_of(cells, before.size)
+  end = offset_of(cells, before.size + middle.size)
+  replaced = text_of(cells).replace_range(start, end, text_of(by)) else panic("the range is valid")
+  expect_cells(replaced, before + inside(enclosing, by) + after)
+}
+
+test "an insertion takes on the annotations that carry on across it" {
+  text = concat([tagged("ab", [:red, :bold]), tagged("c", [:red])])
+  (position, expected) = each(
+    (0, "_<red><bold>ab</bold>c</red>"),
+    (1, "<red><bold>a_b</bold>c</red>"),
+    (2, "<red><bold>ab</bold>_c</red>"),
+    (3, "<red><bold>ab</bold>c</red>_"),
+  )
+
+  expect text.replace_range(position, position, tagged("_", [])).map(edited => markup(edited))
+    == expected
+}
+
+test "replace_range refuses the ranges that slice refuses" {
+  (start, end) = each((-1, 0), (1, 0), (0, 2), (2, 4), (0, 5), (Int.min_value(), Int.max_value()))
+  expect tagged("a日", [:red]).replace_range(start, end, tagged("b", [])) is none
+}
+
+// Generated texts seldom have long shared tags, so this tries every small one.
+test "replace agrees with the model on every short text" {
+  stacks: List<List<Tag>> = [[], [:red], [:red, :bold], [:bold]]
+  choices = stacks.flat_map(tags => [Cell { symbol: :a, tags }, Cell { symbol: :b, tags }])
+  part: List<Symbol> = each([:a], [:a, :a], [:a, :b])
+  by: List<Cell> = each([], [choices[1]], [choices[5], choices[7]])
+  for code in 0..choices.size.pow(4) {
+    expect_replaced(
+      List.filled_by(4, place => choices[code / choices.size.pow(place) % choices.size]),
+      part,
+      by,
+    )
+  }
+}
