@@ -5,7 +5,9 @@
 
 pub module
 
-part cutting, events, replacing
+import unicode
+
+part cutting, events, layout, replacing
 
 // An annotation can be of any type that has `==`. It's copied when a cut falls inside it.
 pub type Annotated<A: Equal + Copy + Owned> {

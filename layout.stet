@@ -1,0 +1,55 @@
+// Pads and truncates annotated text to a width in terminal columns, as the package unicode does a
+// string. The text should be one line, without tabs or escape sequences.
+//
+// Padding has no annotations. To give a whole cell a background, pad it first and then annotate it.
+
+part of annotated
+
+// Returns the number of columns that the text takes in a terminal.
+pub fn Annotated.width(self) -> Int { unicode.display_width(@plain) }
+
+// Adds `fill` after the text until it's `columns` wide. Text that's already wider is unchanged, and
+// a column that a wide `fill` doesn't fit in gets a space.
+pub fn Annotated.pad_end(self, columns: Int, fill: Char = ' ') -> Annotated<A> {
+  @between("", padding(@missing_columns(columns), fill))
+}
+
+// Adds `fill` before the text until it's `columns` wide.
+pub fn Annotated.pad_start(self, columns: Int, fill: Char = ' ') -> Annotated<A> {
+  @between(padding(@missing_columns(columns), fill), "")
+}
+
+// Adds `fill` on both sides until the text is `columns` wide. An odd column goes at the end.
+pub fn Annotated.center(self, columns: Int, fill: Char = ' ') -> Annotated<A> {
+  missing = @missing_columns(columns)
+  @between(padding(missing / 2, fill), padding(missing - missing / 2, fill))
+}
+
+// Cuts the text to at most `columns` wide, without splitting a character that a person sees. If
+// anything is lost, `ellipsis` replaces it as in `replace_range`, unless that doesn't fit either.
+pub fn Annotated.truncate(self, columns: Int, ellipsis: Str = "…") -> Annotated<A> {
+  room = max(columns, 0)  // A negative width counts as 0, as it does for a string.
+  if @width() <= room { return self }
+  marker = if unicode.display_width(ellipsis) <= room { ellipsis } else { "" }
+  kept = unicode.truncate(@plain, room - unicode.display_width(marker), "")
+  @splice(kept.size, @plain.size, Annotated<A>.new(marker))
+}
+
+// Truncates or pads the text, to make it `columns` wide.
+pub fn Annotated.fit(self, columns: Int, ellipsis: Str = "…") -> Annotated<A> {
+  @truncate(columns, ellipsis).pad_end(columns)
+}
+
+fn Annotated.missing_columns(self, columns: Int) -> Int {
+  width = @width()
+  if columns > width { columns - width } else { 0 }
+}
+
+fn padding(columns: Int, fill: Char) -> Text { unicode.pad_end("", columns, fill) }
+
+fn Annotated.between(self, before: Str, after: Str) -> Annotated<A> {
+  var padded = Annotated<A>.new(before)
+  padded.append(self)
+  padded.add(after)
+  padded
+}

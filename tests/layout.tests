@@ -1,0 +1,83 @@
+import annotated { Annotated, concat }
+import unicode
+import ./model {
+  Cell, Symbol, Tag, expect_cells, inside, markup, shared_tags, string_of, tagged, text_of,
+}
+
+type Columns = Int where -2 <= it <= 16
+
+test "padding has no annotations" {
+  text = tagged("日a", [:red])
+  expect text.width() == 3
+  expect markup(text.pad_end(5)) == "<red>日a</red>  "
+  expect markup(text.pad_start(5, '.')) == "..<red>日a</red>"
+  expect markup(text.center(6, '─')) == "─<red>日a</red>──"
+}
+
+test "padding adds what it would to a string" (cells: List<Cell>, columns: Columns) {
+  text = text_of(cells)
+  fill: Char = each(' ', '─', '日', '\u{301}')
+  expect text.pad_end(columns, fill).plain == unicode.pad_end(text.plain, columns, fill)
+  expect text.pad_start(columns, fill).plain == unicode.pad_start(text.plain, columns, fill)
+  expect text.center(columns, fill).plain == unicode.center(text.plain, columns, fill)
+}
+
+test "padding leaves the text's own annotations alone" (cells: List<Cell>, columns: Columns) {
+  text = text_of(cells)
+  missing = max(columns - text.width(), 0)
+  expect_cells(text.pad_end(columns), cells + spaces(missing))
+  expect_cells(text.pad_start(columns), spaces(missing) + cells)
+  expect_cells(text.center(columns), spaces(missing / 2) + cells + spaces(missing.ceil_div(2)))
+}
+
+fn spaces(count: Int) -> List<Cell> { List.filled(count, Cell { symbol: :space, tags: [] }) }
+
+test "an ellipsis goes inside the annotations that enclose all that was cut" {
+  text = concat([tagged("disk ", [:red]), tagged("is full", [:red, :bold])])
+  expect markup(text.truncate(12)) == "<red>disk <bold>is full</bold></red>"
+  expect markup(text.truncate(8)) == "<red>disk <bold>is…</bold></red>"
+  expect markup(text.truncate(3)) == "<red>di…</red>"
+  expect markup(text.truncate(2, "...")) == "<red>di</red>"
+}
+
+test "a character that a person sees isn't split, even across annotations" {
+  text = concat([tagged("e", [:red]), tagged("\u{301}👩", [:bold]), tagged("\u{200d}🚀!!", [])])
+  expect text.width() == 5
+  expect markup(text.fit(3)) == "<red>e</red><bold>\u{301}</bold>… "
+  expect text.truncate(4).plain == "e\u{301}👩\u{200d}🚀…"
+}
+
+test "truncating keeps what it would of a string" (cells: List<Cell>, columns: Columns) {
+  text = text_of(cells)
+  ellipsis = each("…", "", "...", "日", "\u{301}")
+  expect text.truncate(columns, ellipsis).plain == unicode.truncate(text.plain, columns, ellipsis)
+  expect text.fit(columns, ellipsis).plain == unicode.fit(text.plain, columns, ellipsis)
+}
+
+test "any string is truncated as unicode would" (plain: Text, ellipsis: Text, columns: Columns) {
+  expect tagged(plain, [:red]).truncate(columns, ellipsis).plain
+    == unicode.truncate(plain, columns, ellipsis)
+}
+
+test "truncating leaves the annotations of what it keeps" (cells: List<Cell>, columns: Columns) {
+  text = text_of(cells)
+  if columns < 1 or text.width() <= columns { return }
+  truncated = text.truncate(columns, " ")
+  kept = truncated.plain.char_count() - 1
+  expect_cells(truncated, cells[..kept] + inside(shared_tags(cells[kept..]), spaces(1)))
+}
+
+test "extreme widths don't overflow" {
+  text = tagged("ab", [:red])
+  lowest = Int.min_value()
+  expect text.pad_end(lowest) == text
+    and text.pad_start(lowest) == text
+    and text.center(lowest) == text
+  expect text.fit(lowest) == Annotated<Tag>()
+  expect text.truncate(Int.max_value()) == text
+}
+
+test "a negative width counts as 0" {
+  expect markup(tagged(" ", [:red]).truncate(-1, "\u{301}")) == "<red>\u{301}</red>"
+  expect markup(tagged("\u{301}", [:red]).truncate(-1)) == "<red>\u{301}</red>"
+}
