@@ -1,0 +1,76 @@
+// Two uses of the package: a coloured table for a terminal, and excerpts from a tagged sentence.
+import annotated { Annotated, concat, join }
+
+table Style | code: Int {
+  bold      | 1
+  red       | 31
+  green     | 32
+}
+
+fn styled(plain: Str, style: Style) -> Annotated<Style> { Annotated<Style>(plain).annotate(style) }
+
+// A terminal can't end one style of several, so each close resets them all and restores the rest.
+fn to_ansi(text: Annotated<Style>) -> Text {
+  var output = "", open = List<Style>()
+  for event in text.render() {
+    match event {
+      :open(style) => {
+        open.push(style)
+        output.add("\u{1b}[{style.code}m")
+      }
+      :text(plain) => output.add(plain)
+      :close(_) => {
+        _ = open.pop()
+        output.add("\u{1b}[0{open.map(style => ";{style.code}").join("")}m")
+      }
+    }
+  }
+
+  output
+}
+
+fn print_table() {
+  failure = concat([styled("failed:", :bold), Annotated<Style>(" no space left on the disk")])
+  rows = [("build", styled("passed", :green)), ("配置", failure.annotate(:red))]
+  for (job, status) in rows {
+    cells = [styled(job, :bold).pad_end(6), status.fit(18)]
+    Console.print("| {to_ansi(join(cells, Annotated<Style>(" | ")))} |")
+  }
+}
+
+fn phrase(tag: Text, words: [Annotated<Text>]) -> Annotated<Text> {
+  join(words, Annotated<Text>(" ")).annotate(tag)
+}
+
+fn word(tag: Text, plain: Str) -> Annotated<Text> { Annotated<Text>(plain).annotate(tag) }
+
+fn to_brackets(text: Annotated<Text>) -> Text {
+  var output = ""
+  for event in text.render() {
+    match event {
+      :open(tag) => output.add("[{tag} ")
+      :text(plain) => output.add(plain)
+      :close(_) => output.add("]")
+    }
+  }
+
+  output
+}
+
+fn print_excerpts() {
+  subject = phrase("NP", [word("Det", "the"), word("N", "heron")])
+  sentence = phrase("S", [subject, phrase("VP", [word("V", "waits"), word("Adv", "alone")])])
+  Console.print(to_brackets(sentence))
+
+  // The search crosses several tags, and the excerpt keeps all of those around it.
+  wanted = "heron waits"
+  start = sentence.find(wanted) else panic("the sentence has those words")
+  excerpt = sentence.slice(start, start + wanted.size) else panic("a match is a valid range")
+  Console.print(to_brackets(excerpt))
+  Console.print(to_brackets(sentence.replace("the heron", word("Pron", "it"))))
+}
+
+fn main() {
+  print_table()
+  print_excerpts()
+}

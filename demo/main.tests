@@ -1,0 +1,13 @@
+import system { FakeLog, FakeStdout }
+
+test "the demo prints a table that lines up, and excerpts that keep their tags" {
+  var stdout = FakeStdout.new()
+  with Console = edit stdout, Log = FakeLog.new() { main() }
+  expect stdout.out.utf8_lossy().lines() == [
+    "| \u{1b}[1mbuild\u{1b}[0m  | \u{1b}[32mpassed\u{1b}[0m             |",
+    "| \u{1b}[1m配置\u{1b}[0m   | \u{1b}[31m\u{1b}[1mfailed:\u{1b}[0;31m no space …\u{1b}[0m |",
+    "[S [NP [Det the] [N heron]] [VP [V waits] [Adv alone]]]",
+    "[S [NP [N heron]] [VP [V waits]]]",
+    "[S [NP [Pron it]] [VP [V waits] [Adv alone]]]",
+  ]
+}
