@@ -7,7 +7,7 @@ pub module
 
 import unicode
 
-part cutting, events, layout, replacing
+part cutting, events, layout, meaning, replacing
 
 // An annotation can be of any type that has `==`. It's copied when a cut falls inside it.
 pub type Annotated<A: Equal + Copy + Owned> {
@@ -17,6 +17,8 @@ pub type Annotated<A: Equal + Copy + Owned> {
   // The last character's annotations, so that appending doesn't have to replay the runs.
   open_at_end: List<A>,
 }
+  claim is_cover(@runs, @plain.size)
+  claim @open_at_end == open_after(@runs)
 
 // The form that push_run keeps is unique, so equal fields mean equal characters and annotations.
 Annotated is Equal
@@ -28,6 +30,8 @@ data Run<A: Equal + Copy + Owned> { start: Size, kept: Size, opened: List<A> }
 
 // Makes a text that has no annotations.
 pub fn Annotated.new(plain: Str = "") -> Annotated<A> {
+  claim result.plain == plain and result.layers() == uniform<A>([], plain.size)
+
   var text = Annotated<A> { plain: "", runs: [], open_at_end: [] }
   text.add(plain)
   text
@@ -35,6 +39,8 @@ pub fn Annotated.new(plain: Str = "") -> Annotated<A> {
 
 // Returns a copy that has `annotation` around all of it, outside the annotations that it has.
 pub fn Annotated.annotate(self, annotation: A) -> Annotated<A> {
+  claim result.plain == @plain and result.layers() == nested([annotation], @layers())
+
   var wrapped = Annotated<A>.new()
   wrapped.append_inside(0, [annotation], self)
   wrapped
@@ -50,14 +56,27 @@ pub fn Annotated.annotations_at(self, position: Int) -> List<A>? {
 }
 
 // Appends a string that has no annotations.
-pub fn Annotated.add(edit self, plain: Str) { @push_run(plain, 0, []) }
+pub fn Annotated.add(edit self, plain: Str) {
+  claim @plain == old @plain + plain
+  claim @layers() == (old self).layers() + uniform<A>([], plain.size)
+
+  @push_run(plain, 0, [])
+}
 
 // Appends another text. Equal annotations that meet at the seam become one, provided that those
 // around them do too.
-pub fn Annotated.append(edit self, other: Annotated<A>) { @append_inside(0, [], other) }
+pub fn Annotated.append(edit self, other: Annotated<A>) {
+  claim @plain == old @plain + other.plain
+  claim @layers() == (old self).layers() + other.layers()
+
+  @append_inside(0, [], other)
+}
 
 // Joins texts end to end.
 pub fn concat<A: Equal + Copy + Owned>(parts: [Annotated<A>]) -> Annotated<A> {
+  claim result.plain == joined_plain(parts, "")
+  claim result.layers() == joined_layers(parts, [])
+
   join(parts, Annotated<A>.new())
 }
 
@@ -66,8 +85,14 @@ pub fn join<A: Equal + Copy + Owned>(
   parts: [Annotated<A>],
   separator: Annotated<A>,
 ) -> Annotated<A> {
+  claim result.plain == joined_plain(parts, separator.plain)
+  claim result.layers() == joined_layers(parts, separator.layers())
+
   var joined = Annotated<A>.new()
   for index, part in parts {
+    invariant joined.plain == joined_plain(parts[..index], separator.plain)
+    invariant joined.layers() == joined_layers(parts[..index], separator.layers())
+
     if index > 0 { joined.append(separator) }
     joined.append(part)
   }
@@ -77,7 +102,24 @@ pub fn join<A: Equal + Copy + Owned>(
 
 // Appends `inner`, nested inside the first `kept` of the open annotations and then `opened`.
 fn Annotated.append_inside(edit self, kept: Size, opened: [A], inner: Annotated<A>) {
+  spec outer = (old @open_at_end)[..kept] + opened
+  require kept <= @open_at_end.size
+  claim @plain == old @plain + inner.plain
+  claim @layers() == (old self).layers() + nested(outer, inner.layers())
+  claim if not inner.plain.is_empty() { outer.is_prefix_of(@open_at_end) }
+
   for index, run in inner.runs {
+    spec done = if index < inner.runs.size { inner.runs[index].start } else { inner.plain.size }
+
+    invariant @plain == old @plain + inner.plain.bytes[..done]
+    invariant @layers() == (old self).layers() + nested(outer, inner.layers()[..done])
+    invariant if index > 0 {
+      @open_at_end == outer + open_after(inner.runs[..index])
+    } else {
+      @open_at_end == old @open_at_end
+    }
+
+    proof run_is_uniform(inner, index, run.start, inner.run_end(index))
     plain = inner.plain[run.start..inner.run_end(index)]
     if index == 0 {
       @push_run(plain, kept, opened + run.opened)
@@ -92,6 +134,12 @@ fn Annotated.append_inside(edit self, kept: Size, opened: [A], inner: Annotated<
 // Every text is built by this function alone. It stores no empty run, and never closes an
 // annotation only to open an equal one in its place.
 fn Annotated.push_run(edit self, plain: Str, kept: Size, opened: [A]) {
+  spec annotations = (old @open_at_end)[..kept] + opened
+  require kept <= @open_at_end.size
+  claim @plain == old @plain + plain
+  claim @layers() == (old self).layers() + uniform(annotations, plain.size)
+  claim @open_at_end == if plain.is_empty() { old @open_at_end } else { annotations }
+
   if plain.is_empty() { return }
   continued = common_prefix_size(@open_at_end[kept..], opened)
   run = Run<A> { start: @plain.size, kept: kept + continued, opened: copy opened[continued..] }
@@ -107,6 +155,8 @@ fn Annotated.push_run(edit self, plain: Str, kept: Size, opened: [A]) {
 fn Annotated.run_end(self, index: Size) -> Size { @runs.get(index + 1)?.start else @plain.size }
 
 fn common_prefix_size<A: Equal>(first: [A], second: [A]) -> Size {
+  claim result <= min(first.size, second.size) and first[..result] == second[..result]
+
   var size = 0
   while size < first.size and size < second.size and first[size] == second[size] { size += 1 }
   size
