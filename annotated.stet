@@ -18,6 +18,7 @@ pub type Annotated<A: Equal + Copy + Owned> {
   open_at_end: List<A>,
 }
   claim is_cover(@runs, @plain.size)
+  claim keeps_all_it_can(@runs)
   claim @open_at_end == open_after(@runs)
 
 // The form that push_run keeps is unique, so equal fields mean equal characters and annotations.
@@ -49,6 +50,9 @@ pub fn Annotated.annotate(self, annotation: A) -> Annotated<A> {
 // Returns the annotations of the character that holds the byte at `position`, outermost first, or
 // none if that's outside the text.
 pub fn Annotated.annotations_at(self, position: Int) -> List<A>? {
+  claim (result is not none) == (0 <= position < @plain.size)
+  claim if result is some(annotations) { annotations == @layers()[position] }
+
   if position < 0 or position >= @plain.size { return none }
   var reader = Reader<A> {}
   reader.seek(@runs, position)
@@ -155,7 +159,7 @@ fn Annotated.push_run(edit self, plain: Str, kept: Size, opened: [A]) {
 fn Annotated.run_end(self, index: Size) -> Size { @runs.get(index + 1)?.start else @plain.size }
 
 fn common_prefix_size<A: Equal>(first: [A], second: [A]) -> Size {
-  claim result <= min(first.size, second.size) and first[..result] == second[..result]
+  claim result == common_depth(first, second)
 
   var size = 0
   while size < first.size and size < second.size and first[size] == second[size] { size += 1 }

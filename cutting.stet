@@ -5,6 +5,9 @@ part of annotated
 // Returns the text from byte offset `start` up to `end`. As with Str.slice, it returns none unless
 // the offsets are in order, within the text and between characters.
 pub fn Annotated.slice(self, start: Int, end: Int) -> Annotated<A>? {
+  claim (result is not none) == (@plain.slice(start, end) is not none)
+  claim if result is some(excerpt) { excerpt.is_range_of(self, start, end) }
+
   if @plain.slice(start, end) is none { return none }
   var reader = Reader<A> {}
   @excerpt(edit reader, start, end)
@@ -12,6 +15,11 @@ pub fn Annotated.slice(self, start: Int, end: Int) -> Annotated<A>? {
 
 // Cuts the text in two at a byte offset, or returns none if `slice` would refuse that offset.
 pub fn Annotated.split_at(self, position: Int) -> (Annotated<A>, Annotated<A>)? {
+  claim (result is not none) == @plain.is_boundary(position)
+  claim if result is some((before, after)) {
+    before.is_range_of(self, 0, position) and after.is_range_of(self, position, @plain.size)
+  }
+
   (try @slice(0, position), try @slice(position, @plain.size))
 }
 
@@ -21,8 +29,31 @@ pub fn Annotated.find(self, part: Str) -> Int? { @plain.bytes.find_bytes(part) }
 // Splits the text at each `separator`, as Str.split_text does. Empty parts are kept, and an empty
 // separator splits nothing.
 pub fn Annotated.split(self, separator: Str) -> List<Annotated<A>> {
+  spec pieces = @plain.text_parts(separator)
+  claim result.size == pieces.size
+  claim every i, part in result {
+    part.plain == pieces[i]
+      and part.is_range_of(
+        self,
+        offset_of_piece(pieces, separator.size, i),
+        offset_of_piece(pieces, separator.size, i) + part.plain.size,
+      )
+  }
+
   var parts = List<Annotated<A>>(), reader = Reader<A> {}, start = 0
-  for part in @plain.split_text(separator) {
+  for index, part in @plain.split_text(separator) {
+    invariant parts.size == index and start == offset_of_piece(pieces, separator.size, index)
+    invariant reader.is_on(@runs) and reader.has_not_passed(@runs, start)
+    invariant every i, done in parts {
+      done.plain == pieces[i]
+        and done.is_range_of(
+          self,
+          offset_of_piece(pieces, separator.size, i),
+          offset_of_piece(pieces, separator.size, i) + done.plain.size,
+        )
+    }
+
+    proof piece_is_at_its_offset(@plain, separator, index)
     parts.push(@excerpt(edit reader, start, start + part.size))
     start += part.size + separator.size
   }
@@ -33,9 +64,31 @@ pub fn Annotated.split(self, separator: Str) -> List<Annotated<A>> {
 // Splits the text into lines, as Str.lines does. A line ends with LF or CR LF, which is left out,
 // as is a byte order mark at the start of the text.
 pub fn Annotated.lines(self) -> List<Annotated<A>> {
+  claim result.size == @plain.lines().size
+  claim every i, line in result {
+    line.plain == @plain.lines()[i]
+      and line.is_range_of(
+        self,
+        offset_of_line(@plain, i),
+        offset_of_line(@plain, i) + line.plain.size,
+      )
+  }
+
   var lines = List<Annotated<A>>(), reader = Reader<A> {}
   var start = @plain.size - @plain.trim_prefix("\u{feff}").size
-  for line in @plain.lines() {
+  for index, line in @plain.lines() {
+    invariant lines.size == index and start == offset_of_line(@plain, index)
+    invariant reader.is_on(@runs) and reader.has_not_passed(@runs, start)
+    invariant every i, done in lines {
+      done.plain == @plain.lines()[i]
+        and done.is_range_of(
+          self,
+          offset_of_line(@plain, i),
+          offset_of_line(@plain, i) + done.plain.size,
+        )
+    }
+
+    proof line_is_at_its_offset(@plain, index)
     end = start + line.size
     lines.push(@excerpt(edit reader, start, end))
     start = end + if @plain.get(end) == '\r' { 2 } else { 1 }
@@ -45,16 +98,31 @@ pub fn Annotated.lines(self) -> List<Annotated<A>> {
 }
 
 // Removes ASCII whitespace from both ends, as Str.trim does.
-pub fn Annotated.trim(self) -> Annotated<A> { @trim_start().trim_end() }
+pub fn Annotated.trim(self) -> Annotated<A> {
+  claim result.plain == @plain.trim()
+  claim result.is_range_of(
+    self,
+    @plain.size - @plain.trim_start().size,
+    @plain.size - @plain.trim_start().size + result.plain.size,
+  )
+
+  @trim_start().trim_end()
+}
 
 // Removes ASCII whitespace from the start.
 pub fn Annotated.trim_start(self) -> Annotated<A> {
+  claim result.plain == @plain.trim_start()
+  claim result.is_range_of(self, @plain.size - result.plain.size, @plain.size)
+
   var reader = Reader<A> {}
   @excerpt(edit reader, @plain.size - @plain.trim_start().size, @plain.size)
 }
 
 // Removes ASCII whitespace from the end.
 pub fn Annotated.trim_end(self) -> Annotated<A> {
+  claim result.plain == @plain.trim_end()
+  claim result.is_range_of(self, 0, result.plain.size)
+
   var reader = Reader<A> {}
   @excerpt(edit reader, 0, @plain.trim_end().size)
 }
@@ -71,7 +139,15 @@ type Reader<A: Equal + Copy + Owned> {
 
 // Moves to the run that holds `position`.
 fn Reader.seek(edit self, runs: [Run<A>], position: Int) {
+  proved require @is_on(runs), @has_not_passed(runs, position)
+  claim @is_on(runs) and @has_not_passed(runs, position)
+  claim @next_run == runs.size or position < runs[@next_run].start
+  claim @written <= old @written and @open[..@written] == (old @open)[..@written]
+
   while @next_run < runs.size and runs[@next_run].start <= position {
+    invariant @is_on(runs) and @has_not_passed(runs, position)
+    invariant @written <= old @written and @open[..@written] == (old @open)[..@written]
+
     run = runs[@next_run]
     @written = min(@written, run.kept)
     @open.truncate(run.kept)
@@ -82,6 +158,11 @@ fn Reader.seek(edit self, runs: [Run<A>], position: Int) {
 
 // Returns start..end as a text of its own. The reader mustn't have passed `start`.
 fn Annotated.excerpt(self, edit reader: Reader<A>, start: Int, end: Int) -> Annotated<A> {
+  proved require 0 <= start <= end <= @plain.size
+  proved require reader.is_on(@runs), reader.has_not_passed(@runs, start)
+  claim reader.is_on(@runs) and reader.has_not_passed(@runs, end) and reader.has_written_to(result)
+  claim result.is_range_of(self, start, end)
+
   var excerpt = Annotated<A>.new()
   reader.written = 0
   excerpt.append_range(self, edit reader, start, end)
@@ -96,10 +177,25 @@ fn Annotated.append_range(
   start: Int,
   end: Int,
 ) {
+  proved require 0 <= start <= end <= source.plain.size
+  proved require reader.is_on(source.runs), reader.has_not_passed(source.runs, start)
+  proved require reader.has_written_to(self)
+  claim reader.is_on(source.runs) and reader.has_not_passed(source.runs, end)
+  claim reader.has_written_to(self)
+  claim @plain == old @plain + source.plain.bytes[start..end]
+  claim @layers() == (old self).layers() + source.layers()[start..end]
+
   var at = start
   while at < end {
+    invariant start <= at <= end
+    invariant reader.is_on(source.runs) and reader.has_not_passed(source.runs, at)
+    invariant reader.has_written_to(self)
+    invariant @plain == old @plain + source.plain.bytes[start..at]
+    invariant @layers() == (old self).layers() + source.layers()[start..at]
+
     reader.seek(source.runs, at)
     stop = min(end, source.run_end(reader.next_run - 1))
+    proof run_is_uniform(source, reader.next_run - 1, at, stop)
     @push_run(source.plain[at..stop], reader.written, reader.open[reader.written..])
     reader.written = reader.open.size
     at = stop

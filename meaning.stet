@@ -9,6 +9,102 @@ pub spec fn Annotated.layers(self) -> [[A]] {
   first_layers(@runs, @plain.size)
 }
 
+// Whether this text is start..end of `source`, with the same annotations on each byte.
+pub spec fn Annotated.is_range_of(self, source: Annotated<A>, start: Int, end: Int) -> Bool {
+  0 <= start <= end <= source.plain.size
+    and @plain == source.plain.bytes[start..end]
+    and @layers() == source.layers()[start..end]
+}
+
+// Whether this text is `source` with `by` in place of start..end.
+pub spec fn Annotated.is_splice_of(
+  self,
+  source: Annotated<A>,
+  start: Int,
+  end: Int,
+  by: Annotated<A>,
+) -> Bool {
+  before = source.layers()
+  0 <= start <= end <= source.plain.size
+    and @plain == source.plain.bytes[..start] + by.plain.bytes + source.plain.bytes[end..]
+    and @layers()
+      == before[..start] + nested(enclosing(before, start, end), by.layers()) + before[end..]
+}
+
+// The layers of a text after each occurrence of `part` is replaced.
+pub spec fn replaced_layers<A: Exact + Equal>(
+  plain: [u8],
+  layers: [[A]],
+  part: [u8],
+  by: [[A]],
+) -> [[A]] {
+  require layers.size == plain.size
+  decreases plain.size
+
+  start = plain.find_bytes(part) else return layers
+  if part.size == 0 { return layers }
+  end = start + part.size
+  layers[..start]
+    + nested(shared(layers[start..end]), by)
+    + replaced_layers(plain[end..], layers[end..], part, by)
+}
+
+// The annotations that enclose a range, or if it's empty, the bytes on both sides of it.
+pub spec fn enclosing<A: Exact + Equal>(layers: [[A]], start: Int, end: Int) -> [A] {
+  require 0 <= start <= end <= layers.size
+
+  if start < end { return shared(layers[start..end]) }
+  if 0 < start < layers.size { shared(layers[start - 1..start + 1]) } else { [] }
+}
+
+// The annotations that stay open across all of these layers.
+pub spec fn shared<A: Exact + Equal>(layers: [[A]]) -> [A] {
+  require layers.size > 0
+
+  // So a replacement never gets an annotation that some of the replaced text lacked.
+  claim every layer in layers { result.is_prefix_of(layer) }
+
+  layers[0][..shared_depth(layers)]
+}
+
+spec fn shared_depth<A: Exact + Equal>(layers: [[A]]) -> Int {
+  require layers.size > 0
+  claim 0 <= result <= layers[0].size
+  claim every layer in layers { layers[0][..result].is_prefix_of(layer) }
+
+  last = layers.size - 1
+  if last == 0 { return layers[0].size }
+  min(shared_depth(layers[..last]), common_depth(layers[last - 1], layers[last]))
+}
+
+spec fn common_depth<A: Exact + Equal>(first: [A], second: [A]) -> Int {
+  claim 0 <= result <= min(first.size, second.size)
+  claim every i in 0..result { first[i] == second[i] }
+  claim result == min(first.size, second.size) or first[result] != second[result]
+
+  if first.size == 0 or second.size == 0 or first[0] != second[0] { return 0 }
+  1 + common_depth(first[1..], second[1..])
+}
+
+// Where a line starts: after the byte order mark, if there is one, or after the previous line feed.
+pub spec fn offset_of_line(plain: [u8], index: Int) -> Int {
+  claim result >= 0
+
+  if index <= 0 {
+    return if plain.starts_with("\u{feff}") { 3 } else { 0 }
+  }
+
+  previous = offset_of_line(plain, index - 1)
+  if previous > plain.size { previous } else { previous + plain[previous..].find_or_end('\n') + 1 }
+}
+
+// Where a piece of a string that was split started in that string.
+pub spec fn offset_of_piece(pieces: [[u8]], separator_size: Int, index: Int) -> Int {
+  require 0 <= index <= pieces.size
+
+  pieces[..index].sum(piece => piece.size + separator_size)
+}
+
 // The layers of `count` bytes that all have the same annotations.
 pub spec fn uniform<A: Exact>(annotations: [A], count: Int) -> [[A]] {
   claim result.size == max(count, 0)
@@ -71,6 +167,99 @@ spec fn is_cover<A: Equal + Copy + Owned>(runs: [Run<A>], size: Int) -> Bool {
       every i in 0..j { runs[i].start < runs[j].start }
     })
     and every i, run in runs { run.kept <= open_after(runs[..i]).size }
+}
+
+// Whether no run closes an annotation only to open an equal one in its place.
+spec fn keeps_all_it_can<A: Equal + Copy + Owned>(runs: [Run<A>]) -> Bool {
+  every i, run in runs {
+    run.kept == common_depth(open_after(runs[..i]), open_after(runs[..i + 1]))
+  }
+}
+
+spec fn Reader.is_on(self, runs: [Run<A>]) -> Bool {
+  @next_run <= runs.size and @open == open_after(runs[..@next_run])
+}
+
+spec fn Reader.has_not_passed(self, runs: [Run<A>], position: Int) -> Bool {
+  @next_run == 0 or @next_run <= runs.size and runs[@next_run - 1].start <= position
+}
+
+spec fn Reader.has_written_to(self, output: Annotated<A>) -> Bool {
+  @open[..@written].is_prefix_of(output.open_at_end)
+}
+
+proof fn piece_is_at_its_offset(plain: [u8], separator: [u8], index: Int) {
+  spec pieces = plain.text_parts(separator)
+  spec start = offset_of_piece(pieces, separator.size, index)
+
+  require 0 <= index < pieces.size
+  decreases index
+
+  claim 0 <= start and start + pieces[index].size <= plain.size
+  claim plain[start..start + pieces[index].size] == pieces[index]
+
+  if index > 0 {
+    piece_is_at_its_offset(plain[pieces[0].size + separator.size..], separator, index - 1)
+  }
+}
+
+proof fn lines_from_offset(plain: Str, index: Int) {
+  spec start = offset_of_line(plain, index)
+
+  require 0 <= index < plain.lines().size
+  decreases index
+
+  claim start < plain.size and plain.bytes[start..].line_list() == plain.lines()[index..]
+
+  if index > 0 { lines_from_offset(plain, index - 1) }
+}
+
+proof fn line_is_at_its_offset(plain: Str, index: Int) {
+  spec start = offset_of_line(plain, index)
+  spec end = start + plain.lines()[index].size
+
+  require 0 <= index < plain.lines().size
+
+  claim end <= plain.size and plain.bytes[start..end] == plain.lines()[index]
+  claim offset_of_line(plain, index + 1) == end + if plain.get(end) == '\r' { 2 } else { 1 }
+
+  lines_from_offset(plain, index)
+}
+
+proof fn shared_depth_of_uniform<A: Exact + Equal>(layer: [A], count: Int) {
+  require count > 0
+
+  claim shared_depth(uniform(layer, count)) == layer.size
+}
+
+proof fn shared_depth_with_uniform<A: Exact + Equal>(layers: [[A]], layer: [A], count: Int) {
+  require layers.size > 0, count > 0
+  decreases count
+
+  claim shared_depth(layers + uniform(layer, count))
+    == min(shared_depth(layers), common_depth(layers[layers.size - 1], layer))
+
+  if count > 1 { shared_depth_with_uniform(layers, layer, count - 1) }
+}
+
+proof fn shared_depth_with_run<A: Equal + Copy + Owned>(
+  text: Annotated<A>,
+  start: Int,
+  index: Int,
+  end: Int,
+) {
+  require 0 < index < text.runs.size, 0 <= start < text.runs[index].start < end <= text.plain.size
+  require index + 1 == text.runs.size or end <= text.runs[index + 1].start
+
+  claim shared_depth(text.layers()[start..end])
+    == min(shared_depth(text.layers()[start..text.runs[index].start]), text.runs[index].kept)
+
+  spec middle = text.runs[index].start
+  spec layer = open_after(text.runs[..index + 1])
+  run_is_uniform(text, index - 1, middle - 1, middle)
+  run_is_uniform(text, index, middle, end)
+  prove text.layers()[start..end] == text.layers()[start..middle] + uniform(layer, end - middle)
+  shared_depth_with_uniform(text.layers()[start..middle], layer, end - middle)
 }
 
 proof fn inside_run<A: Equal + Copy + Owned>(runs: [Run<A>], count: Int, position: Int) {

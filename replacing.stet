@@ -8,8 +8,20 @@ part of annotated
 // Replaces each occurrence of `part`, as Str.replace does. Matches are found from left to right,
 // whatever annotations they cross, and don't overlap. An empty `part` matches nowhere.
 pub fn Annotated.replace(self, part: Str, by: Annotated<A>) -> Annotated<A> {
+  claim result.plain == @plain.replace(part, by.plain)
+  claim result.layers() == replaced_layers(@plain, @layers(), part, by.layers())
+
   var replaced = Annotated<A>.new(), reader = Reader<A> {}, copied = 0
   while not part.is_empty() and @plain.bytes[copied..].find_bytes(part) is some(distance) {
+    invariant 0 <= copied <= @plain.size
+    invariant reader.is_on(@runs) and reader.has_not_passed(@runs, copied)
+    invariant reader.has_written_to(replaced)
+    invariant replaced.plain.bytes + @plain.bytes[copied..].replace(part, by.plain)
+      == @plain.bytes.replace(part, by.plain)
+    invariant replaced.layers()
+        + replaced_layers(@plain.bytes[copied..], @layers()[copied..], part, by.layers())
+      == replaced_layers(@plain, @layers(), part, by.layers())
+
     start = copied + distance
     replaced.append_range(self, edit reader, copied, start)
     copied = start + part.size
@@ -22,6 +34,13 @@ pub fn Annotated.replace(self, part: Str, by: Annotated<A>) -> Annotated<A> {
 
 // Replaces the first occurrence of `part`, as Str.replace_first does.
 pub fn Annotated.replace_first(self, part: Str, by: Annotated<A>) -> Annotated<A> {
+  claim result.plain == @plain.replace_first(part, by.plain)
+  claim if not part.is_empty() and @find(part) is some(start) {
+    result.is_splice_of(self, start, start + part.size, by)
+  } else {
+    identical(result, self)
+  }
+
   if part.is_empty() { return self }
   start = @find(part) else return self
   @splice(start, start + part.size, by)
@@ -31,11 +50,17 @@ pub fn Annotated.replace_first(self, part: Str, by: Annotated<A>) -> Annotated<A
 // that range. If the range is empty, this inserts `by`, inside the annotations that carry on from
 // the character before it to the one after.
 pub fn Annotated.replace_range(self, start: Int, end: Int, by: Annotated<A>) -> Annotated<A>? {
+  claim (result is not none) == (@plain.slice(start, end) is not none)
+  claim if result is some(edited) { edited.is_splice_of(self, start, end, by) }
+
   if @plain.slice(start, end) is none { return none }
   @splice(start, end, by)
 }
 
 fn Annotated.splice(self, start: Int, end: Int, by: Annotated<A>) -> Annotated<A> {
+  proved require 0 <= start <= end <= @plain.size
+  claim result.is_splice_of(self, start, end, by)
+
   var reader = Reader<A> {}
   var spliced = @excerpt(edit reader, 0, start)
   spliced.append_replacement(self, edit reader, start, end, by)
@@ -52,6 +77,15 @@ fn Annotated.append_replacement(
   end: Int,
   by: Annotated<A>,
 ) {
+  proved require 0 <= start <= end <= source.plain.size
+  proved require reader.is_on(source.runs), reader.has_not_passed(source.runs, start)
+  proved require reader.has_written_to(self)
+  claim reader.is_on(source.runs) and reader.has_not_passed(source.runs, end)
+  claim reader.has_written_to(self)
+  claim @plain == old @plain + by.plain
+  claim @layers()
+    == (old self).layers() + nested(enclosing(source.layers(), start, end), by.layers())
+
   if by.plain.is_empty() { return }
   reader.seek(source.runs, start)
   depth = source.enclosing_depth(reader, start, end)
@@ -62,15 +96,38 @@ fn Annotated.append_replacement(
 
 // Returns how many annotations enclose start..end. The reader has to be at `start`.
 fn Annotated.enclosing_depth(self, reader: Reader<A>, start: Int, end: Int) -> Size {
+  proved require 0 <= start <= end <= @plain.size
+  proved require reader.is_on(@runs), reader.has_not_passed(@runs, start)
+  proved require reader.next_run == @runs.size or start < @runs[reader.next_run].start
+  claim result <= reader.open.size and reader.open[..result] == enclosing(@layers(), start, end)
+
   if start == @plain.size { return 0 }
   current = @runs[reader.next_run - 1]
   is_between_runs = start == end and start == current.start
+  proof run_is_uniform(self, reader.next_run - 1, current.start, @run_end(reader.next_run - 1))
+  proof if start > 0 and start == current.start {
+    run_is_uniform(self, reader.next_run - 2, start - 1, start)
+  }
+
   if is_between_runs { return current.kept }
 
+  proof if start < end {
+    shared_depth_of_uniform(reader.open, min(end, @run_end(reader.next_run - 1)) - start)
+  }
+
+  proof run_is_uniform(self, reader.next_run - 1, start, min(end, @run_end(reader.next_run - 1)))
   var depth = reader.open.size
-  for run in @runs[reader.next_run..] {
-    if run.start >= end { break }
-    depth = min(depth, run.kept)
+  for index in reader.next_run..@runs.size {
+    spec done = min(end, @run_end(index - 1))
+
+    invariant start < end or depth == reader.open.size
+    invariant if start < end { depth == shared_depth(@layers()[start..done]) }
+    invariant depth <= reader.open.size
+      and (index == reader.next_run or @runs[index - 1].start < end)
+
+    if @runs[index].start >= end { break }
+    proof shared_depth_with_run(self, start, index, min(end, @run_end(index)))
+    depth = min(depth, @runs[index].kept)
   }
 
   depth
