@@ -22,14 +22,32 @@ Unbalanced is Shown {
 // Returns the text as balanced, properly nested events, which borrow its string. No text event is
 // empty, and an annotation stays open for as long as the nesting allows.
 pub fn Annotated.render(self) -> List<Event<A>> {
+  claim is_balanced(result)
+  claim plain_of_events(result) == @plain and layers_of_events(result) == @layers()
+
   var events = List<Event<A>>(), open = List<A>()
   for index, run in @runs {
+    spec done = if index < @runs.size { @runs[index].start } else { @plain.size }
+
+    invariant closes_match(events) and open == left_open(events)
+    invariant open == open_after(@runs[..index])
+    invariant plain_of_events(events) == @plain.bytes[..done]
+    invariant layers_of_events(events) == @layers()[..done]
+
     close_down_to(run.kept, edit open, edit events)
-    for annotation in run.opened {
+    spec before = events
+    spec kept = open
+    for count, annotation in run.opened {
+      invariant closes_match(events) and open == left_open(events)
+      invariant open == kept + run.opened[..count]
+      invariant plain_of_events(events) == plain_of_events(before)
+      invariant layers_of_events(events) == layers_of_events(before)
+
       events.push(:open(annotation))
       open.push(annotation)
     }
 
+    proof run_is_uniform(self, index, run.start, @run_end(index))
     events.push(:text(@plain[run.start..@run_end(index)]))
   }
 
@@ -39,9 +57,19 @@ pub fn Annotated.render(self) -> List<Event<A>> {
 
 // Builds a text from events, such as a markup parser's, in linear time. It undoes `render`.
 pub fn Annotated.from_events(events: [Event<A>]) -> Annotated<A> fails Unbalanced {
+  claim succeeds == is_balanced(events)
+  claim if succeeds {
+    result.plain == plain_of_events(events) and result.layers() == layers_of_events(events)
+  }
+
   // The first `written` annotations in `open` are already open in `text`.
   var text = Annotated<A>.new(), open = List<A>(), written = 0
   for index, event in events {
+    invariant closes_match(events[..index]) and open == left_open(events[..index])
+    invariant 0 <= written <= open.size and open[..written].is_prefix_of(text.open_at_end)
+    invariant text.plain == plain_of_events(events[..index])
+    invariant text.layers() == layers_of_events(events[..index])
+
     match event {
       :open(annotation) => open.push(annotation)
       :text(plain) => if not plain.is_empty() {
@@ -64,5 +92,17 @@ fn close_down_to<A: Equal + Copy + Owned>(
   edit open: List<A>,
   edit events: List<Event<A>>,
 ) {
-  while open.size > depth and open.pop() is some(annotation) { events.push(:close(annotation)) }
+  proved require closes_match(events), open == left_open(events), depth <= open.size
+  claim closes_match(events) and open == left_open(events) and open == (old open)[..depth]
+  claim plain_of_events(events) == plain_of_events(old events)
+  claim layers_of_events(events) == layers_of_events(old events)
+
+  while open.size > depth and open.pop() is some(annotation) {
+    invariant closes_match(events) and open == left_open(events)
+    invariant min(depth, (old open).size) <= open.size and open.is_prefix_of(old open)
+    invariant plain_of_events(events) == plain_of_events(old events)
+    invariant layers_of_events(events) == layers_of_events(old events)
+
+    events.push(:close(annotation))
+  }
 }

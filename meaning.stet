@@ -32,7 +32,7 @@ pub spec fn Annotated.is_splice_of(
 }
 
 // The layers of a text after each occurrence of `part` is replaced.
-pub spec fn replaced_layers<A: Exact + Equal>(
+pub spec fn replaced_layers<A: Equal + Copy + Owned>(
   plain: [u8],
   layers: [[A]],
   part: [u8],
@@ -50,7 +50,7 @@ pub spec fn replaced_layers<A: Exact + Equal>(
 }
 
 // The annotations that enclose a range, or if it's empty, the bytes on both sides of it.
-pub spec fn enclosing<A: Exact + Equal>(layers: [[A]], start: Int, end: Int) -> [A] {
+pub spec fn enclosing<A: Equal + Copy + Owned>(layers: [[A]], start: Int, end: Int) -> [A] {
   require 0 <= start <= end <= layers.size
 
   if start < end { return shared(layers[start..end]) }
@@ -58,7 +58,7 @@ pub spec fn enclosing<A: Exact + Equal>(layers: [[A]], start: Int, end: Int) -> 
 }
 
 // The annotations that stay open across all of these layers.
-pub spec fn shared<A: Exact + Equal>(layers: [[A]]) -> [A] {
+pub spec fn shared<A: Equal + Copy + Owned>(layers: [[A]]) -> [A] {
   require layers.size > 0
 
   // So a replacement never gets an annotation that some of the replaced text lacked.
@@ -67,7 +67,7 @@ pub spec fn shared<A: Exact + Equal>(layers: [[A]]) -> [A] {
   layers[0][..shared_depth(layers)]
 }
 
-spec fn shared_depth<A: Exact + Equal>(layers: [[A]]) -> Int {
+spec fn shared_depth<A: Equal + Copy + Owned>(layers: [[A]]) -> Int {
   require layers.size > 0
   claim 0 <= result <= layers[0].size
   claim every layer in layers { layers[0][..result].is_prefix_of(layer) }
@@ -77,7 +77,7 @@ spec fn shared_depth<A: Exact + Equal>(layers: [[A]]) -> Int {
   min(shared_depth(layers[..last]), common_depth(layers[last - 1], layers[last]))
 }
 
-spec fn common_depth<A: Exact + Equal>(first: [A], second: [A]) -> Int {
+spec fn common_depth<A: Equal>(first: [A], second: [A]) -> Int {
   claim 0 <= result <= min(first.size, second.size)
   claim every i in 0..result { first[i] == second[i] }
   claim result == min(first.size, second.size) or first[result] != second[result]
@@ -106,7 +106,7 @@ pub spec fn offset_of_piece(pieces: [[u8]], separator_size: Int, index: Int) -> 
 }
 
 // The layers of `count` bytes that all have the same annotations.
-pub spec fn uniform<A: Exact>(annotations: [A], count: Int) -> [[A]] {
+pub spec fn uniform<A: Equal + Copy + Owned>(annotations: [A], count: Int) -> [[A]] {
   claim result.size == max(count, 0)
   claim every layer in result { layer == annotations }
 
@@ -114,7 +114,7 @@ pub spec fn uniform<A: Exact>(annotations: [A], count: Int) -> [[A]] {
 }
 
 // The layers, each with `outer` around it.
-pub spec fn nested<A: Exact>(outer: [A], layers: [[A]]) -> [[A]] {
+pub spec fn nested<A: Equal + Copy + Owned>(outer: [A], layers: [[A]]) -> [[A]] {
   claim result.size == layers.size
   claim every i in 0..layers.size { result[i] == outer + layers[i] }
 
@@ -137,6 +137,42 @@ pub spec fn joined_layers<A: Equal + Copy + Owned>(
   last = parts.last() else return []
   if parts.size == 1 { return last.layers() }
   joined_layers(parts[..parts.size - 1], separator) + separator + last.layers()
+}
+
+// Whether each close is of the innermost open annotation, and nothing is left open.
+pub spec fn is_balanced<A: Equal + Copy + Owned>(events: [Event<A>]) -> Bool {
+  closes_match(events) and left_open(events).size == 0
+}
+
+spec fn closes_match<A: Equal + Copy + Owned>(events: [Event<A>]) -> Bool {
+  every i, event in events {
+    if event is :close(annotation) { left_open(events[..i]).last() == annotation }
+  }
+}
+
+// The annotations that are open after these events, outermost first.
+spec fn left_open<A: Equal + Copy + Owned>(events: [Event<A>]) -> [A] {
+  last = events.last() else return []
+  open = left_open(events[..events.size - 1])
+  match last {
+    :open(annotation) => open + [annotation]
+    :text(_) => open
+    :close(_) => open[..max(open.size - 1, 0)]
+  }
+}
+
+// The strings of the text events, joined.
+pub spec fn plain_of_events<A: Equal + Copy + Owned>(events: [Event<A>]) -> [u8] {
+  last = events.last() else return []
+  before = plain_of_events(events[..events.size - 1])
+  if last is :text(plain) { before + plain.bytes } else { before }
+}
+
+// The annotations that are open at each byte of the text events.
+pub spec fn layers_of_events<A: Equal + Copy + Owned>(events: [Event<A>]) -> [[A]] {
+  last = events.last() else return []
+  before = layers_of_events(events[..events.size - 1])
+  if last is :text(plain) { before + uniform(left_open(events), plain.size) } else { before }
 }
 
 spec fn first_layers<A: Equal + Copy + Owned>(runs: [Run<A>], count: Int) -> [[A]] {
@@ -226,13 +262,13 @@ proof fn line_is_at_its_offset(plain: Str, index: Int) {
   lines_from_offset(plain, index)
 }
 
-proof fn shared_depth_of_uniform<A: Exact + Equal>(layer: [A], count: Int) {
+proof fn shared_depth_of_uniform<A: Equal + Copy + Owned>(layer: [A], count: Int) {
   require count > 0
 
   claim shared_depth(uniform(layer, count)) == layer.size
 }
 
-proof fn shared_depth_with_uniform<A: Exact + Equal>(layers: [[A]], layer: [A], count: Int) {
+proof fn shared_depth_with_uniform<A: Equal + Copy + Owned>(layers: [[A]], layer: [A], count: Int) {
   require layers.size > 0, count > 0
   decreases count
 
