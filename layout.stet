@@ -11,16 +11,22 @@ pub fn Annotated.width(self) -> Int { unicode.display_width(@plain) }
 // Adds `fill` after the text until it's `columns` wide. Text that's already wider is unchanged, and
 // a column that a wide `fill` doesn't fit in gets a space.
 pub fn Annotated.pad_end(self, columns: Int, fill: Char = ' ') -> Annotated<A> {
+  claim result.is_padding_of(self, 0)
+
   @between("", padding(@missing_columns(columns), fill))
 }
 
 // Adds `fill` before the text until it's `columns` wide.
 pub fn Annotated.pad_start(self, columns: Int, fill: Char = ' ') -> Annotated<A> {
+  claim result.is_padding_of(self, result.plain.size - @plain.size)
+
   @between(padding(@missing_columns(columns), fill), "")
 }
 
 // Adds `fill` on both sides until the text is `columns` wide. An odd column goes at the end.
 pub fn Annotated.center(self, columns: Int, fill: Char = ' ') -> Annotated<A> {
+  claim any start in 0..=result.plain.size { result.is_padding_of(self, start) }
+
   missing = @missing_columns(columns)
   @between(padding(missing / 2, fill), padding(missing - missing / 2, fill))
 }
@@ -48,6 +54,9 @@ fn Annotated.missing_columns(self, columns: Int) -> Int {
 fn padding(columns: Int, fill: Char) -> Text { unicode.pad_end("", columns, fill) }
 
 fn Annotated.between(self, before: Str, after: Str) -> Annotated<A> {
+  claim result.is_padding_of(self, before.size)
+  claim result.plain.size == before.size + @plain.size + after.size
+
   var padded = Annotated<A>.new(before)
   padded.append(self)
   padded.add(after)

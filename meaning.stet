@@ -31,6 +31,13 @@ pub spec fn Annotated.is_splice_of(
       == before[..start] + nested(enclosing(before, start, end), by.layers()) + before[end..]
 }
 
+// Whether this text has `source` at `start`, and no annotations on either side of it.
+pub spec fn Annotated.is_padding_of(self, source: Annotated<A>, start: Int) -> Bool {
+  end = start + source.plain.size
+  source.is_range_of(self, start, end)
+    and @layers() == uniform<A>([], start) + source.layers() + uniform<A>([], @plain.size - end)
+}
+
 // The layers of a text after each occurrence of `part` is replaced.
 pub spec fn replaced_layers<A: Equal + Copy + Owned>(
   plain: [u8],
