@@ -5,6 +5,8 @@
 
 pub module
 
+must only panic explicitly
+
 import unicode
 
 part cutting, events, layout, meaning, replacing
@@ -18,6 +20,7 @@ pub type Annotated<A: Equal + Copy + Owned> {
   open_at_end: List<A>,
 }
   claim is_cover(@runs, @plain.size)
+  claim every run in @runs { @plain.is_boundary(run.start) }
   claim keeps_all_it_can(@runs)
   claim @open_at_end == open_after(@runs)
 

@@ -53,7 +53,7 @@ pub fn Annotated.split(self, separator: Str) -> List<Annotated<A>> {
         )
     }
 
-    proof piece_is_at_its_offset(@plain, separator, index)
+    proof piece_is_a_range(@plain, separator, index)
     parts.push(@excerpt(edit reader, start, start + part.size))
     start += part.size + separator.size
   }
@@ -158,7 +158,7 @@ fn Reader.seek(edit self, runs: [Run<A>], position: Int) {
 
 // Returns start..end as a text of its own. The reader mustn't have passed `start`.
 fn Annotated.excerpt(self, edit reader: Reader<A>, start: Int, end: Int) -> Annotated<A> {
-  proved require 0 <= start <= end <= @plain.size
+  proved require @is_range(start, end)
   proved require reader.is_on(@runs), reader.has_not_passed(@runs, start)
   claim reader.is_on(@runs) and reader.has_not_passed(@runs, end) and reader.has_written_to(result)
   claim result.is_range_of(self, start, end)
@@ -177,7 +177,7 @@ fn Annotated.append_range(
   start: Int,
   end: Int,
 ) {
-  proved require 0 <= start <= end <= source.plain.size
+  proved require source.is_range(start, end)
   proved require reader.is_on(source.runs), reader.has_not_passed(source.runs, start)
   proved require reader.has_written_to(self)
   claim reader.is_on(source.runs) and reader.has_not_passed(source.runs, end)
@@ -187,7 +187,8 @@ fn Annotated.append_range(
 
   var at = start
   while at < end {
-    invariant start <= at <= end
+    decreases end - at
+    invariant start <= at <= end and source.plain.is_boundary(at)
     invariant reader.is_on(source.runs) and reader.has_not_passed(source.runs, at)
     invariant reader.has_written_to(self)
     invariant @plain == old @plain + source.plain.bytes[start..at]

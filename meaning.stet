@@ -219,6 +219,10 @@ spec fn keeps_all_it_can<A: Equal + Copy + Owned>(runs: [Run<A>]) -> Bool {
   }
 }
 
+spec fn Annotated.is_range(self, start: Int, end: Int) -> Bool {
+  start <= end and @plain.is_boundary(start) and @plain.is_boundary(end)
+}
+
 spec fn Reader.is_on(self, runs: [Run<A>]) -> Bool {
   @next_run <= runs.size and @open == open_after(runs[..@next_run])
 }
@@ -240,9 +244,32 @@ proof fn piece_is_at_its_offset(plain: [u8], separator: [u8], index: Int) {
 
   claim 0 <= start and start + pieces[index].size <= plain.size
   claim plain[start..start + pieces[index].size] == pieces[index]
+  claim if index + 1 < pieces.size {
+    separator.size > 0 and appears_at(plain, separator, start + pieces[index].size)
+  } else {
+    start + pieces[index].size == plain.size
+  }
 
   if index > 0 {
     piece_is_at_its_offset(plain[pieces[0].size + separator.size..], separator, index - 1)
+  }
+}
+
+proof fn piece_is_a_range(plain: Str, separator: Str, index: Int) {
+  spec pieces = plain.text_parts(separator)
+  spec start = offset_of_piece(pieces, separator.size, index)
+  spec end = start + pieces[index].size
+
+  require 0 <= index < pieces.size
+
+  claim plain.is_boundary(start) and plain.is_boundary(end)
+  claim plain.bytes[start..end] == pieces[index]
+
+  piece_is_at_its_offset(plain, separator, index)
+  utf8_match(plain, separator, end)
+  if index > 0 {
+    piece_is_at_its_offset(plain, separator, index - 1)
+    utf8_match(plain, separator, start - separator.size)
   }
 }
 

@@ -13,7 +13,7 @@ pub fn Annotated.replace(self, part: Str, by: Annotated<A>) -> Annotated<A> {
 
   var replaced = Annotated<A>.new(), reader = Reader<A> {}, copied = 0
   while not part.is_empty() and @plain.bytes[copied..].find_bytes(part) is some(distance) {
-    invariant 0 <= copied <= @plain.size
+    invariant @plain.is_boundary(copied)
     invariant reader.is_on(@runs) and reader.has_not_passed(@runs, copied)
     invariant reader.has_written_to(replaced)
     invariant replaced.plain.bytes + @plain.bytes[copied..].replace(part, by.plain)
@@ -58,7 +58,7 @@ pub fn Annotated.replace_range(self, start: Int, end: Int, by: Annotated<A>) -> 
 }
 
 fn Annotated.splice(self, start: Int, end: Int, by: Annotated<A>) -> Annotated<A> {
-  proved require 0 <= start <= end <= @plain.size
+  proved require @is_range(start, end)
   claim result.is_splice_of(self, start, end, by)
 
   var reader = Reader<A> {}
@@ -77,7 +77,7 @@ fn Annotated.append_replacement(
   end: Int,
   by: Annotated<A>,
 ) {
-  proved require 0 <= start <= end <= source.plain.size
+  proved require source.is_range(start, end)
   proved require reader.is_on(source.runs), reader.has_not_passed(source.runs, start)
   proved require reader.has_written_to(self)
   claim reader.is_on(source.runs) and reader.has_not_passed(source.runs, end)
@@ -96,7 +96,7 @@ fn Annotated.append_replacement(
 
 // Returns how many annotations enclose start..end. The reader has to be at `start`.
 fn Annotated.enclosing_depth(self, reader: Reader<A>, start: Int, end: Int) -> Size {
-  proved require 0 <= start <= end <= @plain.size
+  proved require @is_range(start, end)
   proved require reader.is_on(@runs), reader.has_not_passed(@runs, start)
   proved require reader.next_run == @runs.size or start < @runs[reader.next_run].start
   claim result <= reader.open.size and reader.open[..result] == enclosing(@layers(), start, end)
