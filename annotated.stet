@@ -2,10 +2,12 @@
 //
 // Each character has a list of annotations, outermost first, and those lists and the string are
 // all that a text means. Positions are byte offsets in `plain`, as they are in a Str.
+//
+// Helpers write `claim if is_ready { … }` and not `proved require`, and there's no `must` line.
+// Either would be proved again in each user's release, which fails if their annotations have an
+// `equals` of their own.
 
 pub module
-
-must only panic explicitly
 
 import unicode
 

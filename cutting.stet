@@ -43,7 +43,7 @@ pub fn Annotated.split(self, separator: Str) -> List<Annotated<A>> {
   var parts = List<Annotated<A>>(), reader = Reader<A> {}, start = 0
   for index, part in @plain.split_text(separator) {
     invariant parts.size == index and start == offset_of_piece(pieces, separator.size, index)
-    invariant reader.is_on(@runs) and reader.has_not_passed(@runs, start)
+    invariant reader.can_reach(@runs, start)
     invariant every i, done in parts {
       done.plain == pieces[i]
         and done.is_range_of(
@@ -78,7 +78,7 @@ pub fn Annotated.lines(self) -> List<Annotated<A>> {
   var start = @plain.size - @plain.trim_prefix("\u{feff}").size
   for index, line in @plain.lines() {
     invariant lines.size == index and start == offset_of_line(@plain, index)
-    invariant reader.is_on(@runs) and reader.has_not_passed(@runs, start)
+    invariant reader.can_reach(@runs, start)
     invariant every i, done in lines {
       done.plain == @plain.lines()[i]
         and done.is_range_of(
@@ -139,13 +139,12 @@ type Reader<A: Equal + Copy + Owned> {
 
 // Moves to the run that holds `position`.
 fn Reader.seek(edit self, runs: [Run<A>], position: Int) {
-  proved require @is_on(runs), @has_not_passed(runs, position)
-  claim @is_on(runs) and @has_not_passed(runs, position)
-  claim @next_run == runs.size or position < runs[@next_run].start
+  spec is_ready = (old self).can_reach(runs, position)
+  claim if is_ready { @is_at(runs, position) }
   claim @written <= old @written and @open[..@written] == (old @open)[..@written]
 
   while @next_run < runs.size and runs[@next_run].start <= position {
-    invariant @is_on(runs) and @has_not_passed(runs, position)
+    invariant if is_ready { @can_reach(runs, position) }
     invariant @written <= old @written and @open[..@written] == (old @open)[..@written]
 
     run = runs[@next_run]
@@ -157,11 +156,10 @@ fn Reader.seek(edit self, runs: [Run<A>], position: Int) {
 }
 
 // Returns start..end as a text of its own. The reader mustn't have passed `start`.
-fn Annotated.excerpt(self, edit reader: Reader<A>, start: Int, end: Int) -> Annotated<A> {
-  proved require @is_range(start, end)
-  proved require reader.is_on(@runs), reader.has_not_passed(@runs, start)
-  claim reader.is_on(@runs) and reader.has_not_passed(@runs, end) and reader.has_written_to(result)
-  claim result.is_range_of(self, start, end)
+inline fn Annotated.excerpt(self, edit reader: Reader<A>, start: Int, end: Int) -> Annotated<A> {
+  claim if @is_range(start, end) and (old reader).can_reach(@runs, start) {
+    result.is_range_of(self, start, end) and reader.can_continue(result, @runs, end)
+  }
 
   var excerpt = Annotated<A>.new()
   reader.written = 0
@@ -170,33 +168,33 @@ fn Annotated.excerpt(self, edit reader: Reader<A>, start: Int, end: Int) -> Anno
 }
 
 // Appends start..end of `source`, whose reader mustn't have passed `start`.
-fn Annotated.append_range(
+inline fn Annotated.append_range(
   edit self,
   source: Annotated<A>,
   edit reader: Reader<A>,
   start: Int,
   end: Int,
 ) {
-  proved require source.is_range(start, end)
-  proved require reader.is_on(source.runs), reader.has_not_passed(source.runs, start)
-  proved require reader.has_written_to(self)
-  claim reader.is_on(source.runs) and reader.has_not_passed(source.runs, end)
-  claim reader.has_written_to(self)
-  claim @plain == old @plain + source.plain.bytes[start..end]
-  claim @layers() == (old self).layers() + source.layers()[start..end]
+  spec is_ready =
+    source.is_range(start, end) and (old reader).can_continue(old self, source.runs, start)
+  claim if is_ready { reader.can_continue(self, source.runs, end) }
+  claim if is_ready { @plain == old @plain + source.plain.bytes[start..end] }
+  claim if is_ready {
+    @layers() == (old self).layers() + source.layers()[start..end]
+  }
 
   var at = start
   while at < end {
-    decreases end - at
-    invariant start <= at <= end and source.plain.is_boundary(at)
-    invariant reader.is_on(source.runs) and reader.has_not_passed(source.runs, at)
-    invariant reader.has_written_to(self)
-    invariant @plain == old @plain + source.plain.bytes[start..at]
-    invariant @layers() == (old self).layers() + source.layers()[start..at]
+    invariant if is_ready { start <= at and source.is_range(at, end) }
+    invariant if is_ready { reader.can_continue(self, source.runs, at) }
+    invariant if is_ready { @plain == old @plain + source.plain.bytes[start..at] }
+    invariant if is_ready {
+      @layers() == (old self).layers() + source.layers()[start..at]
+    }
 
     reader.seek(source.runs, at)
     stop = min(end, source.run_end(reader.next_run - 1))
-    proof run_is_uniform(source, reader.next_run - 1, at, stop)
+    proof if is_ready { run_is_uniform(source, reader.next_run - 1, at, stop) }
     @push_run(source.plain[at..stop], reader.written, reader.open[reader.written..])
     reader.written = reader.open.size
     at = stop

@@ -92,13 +92,14 @@ fn close_down_to<A: Equal + Copy + Owned>(
   edit open: List<A>,
   edit events: List<Event<A>>,
 ) {
-  proved require closes_match(events), open == left_open(events), depth <= open.size
-  claim closes_match(events) and open == left_open(events) and open == (old open)[..depth]
+  spec is_ready = closes_match(old events) and old open == left_open(old events)
+  claim if is_ready { closes_match(events) and open == left_open(events) }
+  claim open == (old open)[..min(depth, (old open).size)]
   claim plain_of_events(events) == plain_of_events(old events)
   claim layers_of_events(events) == layers_of_events(old events)
 
   while open.size > depth and open.pop() is some(annotation) {
-    invariant closes_match(events) and open == left_open(events)
+    invariant if is_ready { closes_match(events) and open == left_open(events) }
     invariant min(depth, (old open).size) <= open.size and open.is_prefix_of(old open)
     invariant plain_of_events(events) == plain_of_events(old events)
     invariant layers_of_events(events) == layers_of_events(old events)

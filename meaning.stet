@@ -223,16 +223,20 @@ spec fn Annotated.is_range(self, start: Int, end: Int) -> Bool {
   start <= end and @plain.is_boundary(start) and @plain.is_boundary(end)
 }
 
-spec fn Reader.is_on(self, runs: [Run<A>]) -> Bool {
-  @next_run <= runs.size and @open == open_after(runs[..@next_run])
+// Whether the reader is on these runs, and hasn't passed `position`.
+spec fn Reader.can_reach(self, runs: [Run<A>], position: Int) -> Bool {
+  @next_run <= runs.size
+    and @open == open_after(runs[..@next_run])
+    and (@next_run == 0 or runs[@next_run - 1].start <= position)
 }
 
-spec fn Reader.has_not_passed(self, runs: [Run<A>], position: Int) -> Bool {
-  @next_run == 0 or @next_run <= runs.size and runs[@next_run - 1].start <= position
+spec fn Reader.is_at(self, runs: [Run<A>], position: Int) -> Bool {
+  @can_reach(runs, position) and (@next_run == runs.size or position < runs[@next_run].start)
 }
 
-spec fn Reader.has_written_to(self, output: Annotated<A>) -> Bool {
-  @open[..@written].is_prefix_of(output.open_at_end)
+// Whether the reader can go on writing to `output`, from `position`.
+spec fn Reader.can_continue(self, output: Annotated<A>, runs: [Run<A>], position: Int) -> Bool {
+  @can_reach(runs, position) and @open[..@written].is_prefix_of(output.open_at_end)
 }
 
 proof fn piece_is_at_its_offset(plain: [u8], separator: [u8], index: Int) {
@@ -300,6 +304,39 @@ proof fn shared_depth_of_uniform<A: Equal + Copy + Owned>(layer: [A], count: Int
   require count > 0
 
   claim shared_depth(uniform(layer, count)) == layer.size
+}
+
+// What encloses the part of start..end that's in the run where it starts.
+proof fn enclosing_within_run<A: Equal + Copy + Owned>(
+  text: Annotated<A>,
+  index: Int,
+  start: Int,
+  end: Int,
+) {
+  spec run = text.runs[index]
+  spec open = open_after(text.runs[..index + 1])
+  spec run_end = if index + 1 < text.runs.size {
+    text.runs[index + 1].start
+  } else {
+    text.plain.size
+  }
+
+  require 0 <= index < text.runs.size, run.start <= start < run_end, start <= end
+
+  claim text.layers()[start] == open
+  claim if start < end {
+    shared_depth(text.layers()[start..min(end, run_end)]) == open.size
+  }
+
+  claim enclosing(text.layers(), start, start)
+    == if start == run.start { open[..run.kept] } else { open }
+
+  run_is_uniform(text, index, run.start, run_end)
+  if start > 0 and start == run.start { run_is_uniform(text, index - 1, start - 1, start) }
+  if start < end {
+    run_is_uniform(text, index, start, min(end, run_end))
+    shared_depth_of_uniform(open, min(end, run_end) - start)
+  }
 }
 
 proof fn shared_depth_with_uniform<A: Equal + Copy + Owned>(layers: [[A]], layer: [A], count: Int) {

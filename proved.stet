@@ -1,5 +1,5 @@
 // Laws about several calls. Users can't import this file, which is only here for its proofs.
-import ./annotated { Annotated, concat }
+import ./annotated { Annotated, Event, concat, join }
 
 // Cutting a text in two and rejoining it leaves every character with the same annotations in the
 // same order.
@@ -11,4 +11,24 @@ pub fn cut_and_rejoin(text: Annotated<Text>, position: Int) -> Annotated<Text>? 
 
   (before, after) = try text.split_at(position)
   concat([before, after])
+}
+
+// No offset, search or list of events makes an edit panic. The helpers that rely on where a reader
+// is are `inline`, so that this proof sees what their callers know.
+pub fn make_each_edit(
+  text: Annotated<Text>,
+  other: Annotated<Text>,
+  part: Str,
+  start: Int,
+  end: Int,
+  events: [Event<Text>],
+) {
+  claim never panics
+
+  _ = (Annotated<Text>.new(part), text.annotate("tag"), text.annotations_at(start))
+  _ = (concat([text, other]), join([text, text], other))
+  _ = (text.slice(start, end), text.split_at(start), text.split(part), text.lines(), text.trim())
+  _ = (text.replace(part, other), text.replace_first(part, other))
+  _ = (text.replace_range(start, end, other), text.render())
+  _ = Annotated<Text>.from_events(events) catch _ { return }
 }

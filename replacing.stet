@@ -14,8 +14,7 @@ pub fn Annotated.replace(self, part: Str, by: Annotated<A>) -> Annotated<A> {
   var replaced = Annotated<A>.new(), reader = Reader<A> {}, copied = 0
   while not part.is_empty() and @plain.bytes[copied..].find_bytes(part) is some(distance) {
     invariant @plain.is_boundary(copied)
-    invariant reader.is_on(@runs) and reader.has_not_passed(@runs, copied)
-    invariant reader.has_written_to(replaced)
+    invariant reader.can_continue(replaced, @runs, copied)
     invariant replaced.plain.bytes + @plain.bytes[copied..].replace(part, by.plain)
       == @plain.bytes.replace(part, by.plain)
     invariant replaced.layers()
@@ -57,9 +56,8 @@ pub fn Annotated.replace_range(self, start: Int, end: Int, by: Annotated<A>) -> 
   @splice(start, end, by)
 }
 
-fn Annotated.splice(self, start: Int, end: Int, by: Annotated<A>) -> Annotated<A> {
-  proved require @is_range(start, end)
-  claim result.is_splice_of(self, start, end, by)
+inline fn Annotated.splice(self, start: Int, end: Int, by: Annotated<A>) -> Annotated<A> {
+  claim if @is_range(start, end) { result.is_splice_of(self, start, end, by) }
 
   var reader = Reader<A> {}
   var spliced = @excerpt(edit reader, 0, start)
@@ -69,7 +67,7 @@ fn Annotated.splice(self, start: Int, end: Int, by: Annotated<A>) -> Annotated<A
 }
 
 // Appends `by` in place of start..end of `source`, whose reader mustn't have passed `start`.
-fn Annotated.append_replacement(
+inline fn Annotated.append_replacement(
   edit self,
   source: Annotated<A>,
   edit reader: Reader<A>,
@@ -77,14 +75,13 @@ fn Annotated.append_replacement(
   end: Int,
   by: Annotated<A>,
 ) {
-  proved require source.is_range(start, end)
-  proved require reader.is_on(source.runs), reader.has_not_passed(source.runs, start)
-  proved require reader.has_written_to(self)
-  claim reader.is_on(source.runs) and reader.has_not_passed(source.runs, end)
-  claim reader.has_written_to(self)
+  spec is_ready =
+    source.is_range(start, end) and (old reader).can_continue(old self, source.runs, start)
   claim @plain == old @plain + by.plain
-  claim @layers()
-    == (old self).layers() + nested(enclosing(source.layers(), start, end), by.layers())
+  claim if is_ready { reader.can_continue(self, source.runs, end) }
+  claim if is_ready {
+    @layers() == (old self).layers() + nested(enclosing(source.layers(), start, end), by.layers())
+  }
 
   if by.plain.is_empty() { return }
   reader.seek(source.runs, start)
@@ -95,38 +92,33 @@ fn Annotated.append_replacement(
 }
 
 // Returns how many annotations enclose start..end. The reader has to be at `start`.
-fn Annotated.enclosing_depth(self, reader: Reader<A>, start: Int, end: Int) -> Size {
-  proved require @is_range(start, end)
-  proved require reader.is_on(@runs), reader.has_not_passed(@runs, start)
-  proved require reader.next_run == @runs.size or start < @runs[reader.next_run].start
-  claim result <= reader.open.size and reader.open[..result] == enclosing(@layers(), start, end)
+inline fn Annotated.enclosing_depth(self, reader: Reader<A>, start: Int, end: Int) -> Size {
+  spec is_ready = @is_range(start, end) and reader.is_at(@runs, start)
+  claim if is_ready {
+    result <= reader.open.size and reader.open[..result] == enclosing(@layers(), start, end)
+  }
 
   if start == @plain.size { return 0 }
+  proof if is_ready { enclosing_within_run(self, reader.next_run - 1, start, end) }
   current = @runs[reader.next_run - 1]
   is_between_runs = start == end and start == current.start
-  proof run_is_uniform(self, reader.next_run - 1, current.start, @run_end(reader.next_run - 1))
-  proof if start > 0 and start == current.start {
-    run_is_uniform(self, reader.next_run - 2, start - 1, start)
-  }
-
   if is_between_runs { return current.kept }
 
-  proof if start < end {
-    shared_depth_of_uniform(reader.open, min(end, @run_end(reader.next_run - 1)) - start)
-  }
-
-  proof run_is_uniform(self, reader.next_run - 1, start, min(end, @run_end(reader.next_run - 1)))
   var depth = reader.open.size
   for index in reader.next_run..@runs.size {
     spec done = min(end, @run_end(index - 1))
 
-    invariant start < end or depth == reader.open.size
-    invariant if start < end { depth == shared_depth(@layers()[start..done]) }
     invariant depth <= reader.open.size
-      and (index == reader.next_run or @runs[index - 1].start < end)
+    invariant index == reader.next_run or @runs[index - 1].start < end
+    invariant if is_ready {
+      depth == if start < end { shared_depth(@layers()[start..done]) } else { reader.open.size }
+    }
 
     if @runs[index].start >= end { break }
-    proof shared_depth_with_run(self, start, index, min(end, @run_end(index)))
+    proof if is_ready {
+      shared_depth_with_run(self, start, index, min(end, @run_end(index)))
+    }
+
     depth = min(depth, @runs[index].kept)
   }
 
