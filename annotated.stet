@@ -99,9 +99,6 @@ pub fn join<A: Equal + Copy + Owned>(
 
   var joined = Annotated<A>.new()
   for index, part in parts {
-    invariant joined.plain == joined_plain(parts[..index], separator.plain)
-    invariant joined.layers() == joined_layers(parts[..index], separator.layers())
-
     if index > 0 { joined.append(separator) }
     joined.append(part)
   }

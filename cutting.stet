@@ -144,9 +144,6 @@ fn Reader.seek(edit self, runs: [Run<A>], position: Int) {
   claim @written <= old @written and @open[..@written] == (old @open)[..@written]
 
   while @next_run < runs.size and runs[@next_run].start <= position {
-    invariant if is_ready { @can_reach(runs, position) }
-    invariant @written <= old @written and @open[..@written] == (old @open)[..@written]
-
     run = runs[@next_run]
     @written = min(@written, run.kept)
     @open.truncate(run.kept)
@@ -185,7 +182,6 @@ inline fn Annotated.append_range(
 
   var at = start
   while at < end {
-    invariant if is_ready { start <= at and source.is_range(at, end) }
     invariant if is_ready { reader.can_continue(self, source.runs, at) }
     invariant if is_ready { @plain == old @plain + source.plain.bytes[start..at] }
     invariant if is_ready {

@@ -29,17 +29,14 @@ pub fn Annotated.render(self) -> List<Event<A>> {
   for index, run in @runs {
     spec done = if index < @runs.size { @runs[index].start } else { @plain.size }
 
-    invariant closes_match(events) and open == left_open(events)
     invariant open == open_after(@runs[..index])
     invariant plain_of_events(events) == @plain.bytes[..done]
     invariant layers_of_events(events) == @layers()[..done]
 
     close_down_to(run.kept, edit open, edit events)
     spec before = events
-    spec kept = open
-    for count, annotation in run.opened {
+    for annotation in run.opened {
       invariant closes_match(events) and open == left_open(events)
-      invariant open == kept + run.opened[..count]
       invariant plain_of_events(events) == plain_of_events(before)
       invariant layers_of_events(events) == layers_of_events(before)
 
@@ -98,12 +95,5 @@ fn close_down_to<A: Equal + Copy + Owned>(
   claim plain_of_events(events) == plain_of_events(old events)
   claim layers_of_events(events) == layers_of_events(old events)
 
-  while open.size > depth and open.pop() is some(annotation) {
-    invariant if is_ready { closes_match(events) and open == left_open(events) }
-    invariant min(depth, (old open).size) <= open.size and open.is_prefix_of(old open)
-    invariant plain_of_events(events) == plain_of_events(old events)
-    invariant layers_of_events(events) == layers_of_events(old events)
-
-    events.push(:close(annotation))
-  }
+  while open.size > depth and open.pop() is some(annotation) { events.push(:close(annotation)) }
 }

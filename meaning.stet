@@ -271,10 +271,7 @@ proof fn piece_is_a_range(plain: Str, separator: Str, index: Int) {
 
   piece_is_at_its_offset(plain, separator, index)
   utf8_match(plain, separator, end)
-  if index > 0 {
-    piece_is_at_its_offset(plain, separator, index - 1)
-    utf8_match(plain, separator, start - separator.size)
-  }
+  if index > 0 { piece_is_at_its_offset(plain, separator, index - 1) }
 }
 
 proof fn lines_from_offset(plain: Str, index: Int) {
@@ -333,10 +330,7 @@ proof fn enclosing_within_run<A: Equal + Copy + Owned>(
 
   run_is_uniform(text, index, run.start, run_end)
   if start > 0 and start == run.start { run_is_uniform(text, index - 1, start - 1, start) }
-  if start < end {
-    run_is_uniform(text, index, start, min(end, run_end))
-    shared_depth_of_uniform(open, min(end, run_end) - start)
-  }
+  if start < end { shared_depth_of_uniform(open, min(end, run_end) - start) }
 }
 
 proof fn shared_depth_with_uniform<A: Equal + Copy + Owned>(layers: [[A]], layer: [A], count: Int) {
@@ -365,15 +359,7 @@ proof fn shared_depth_with_run<A: Equal + Copy + Owned>(
   spec layer = open_after(text.runs[..index + 1])
   run_is_uniform(text, index - 1, middle - 1, middle)
   run_is_uniform(text, index, middle, end)
-  prove text.layers()[start..end] == text.layers()[start..middle] + uniform(layer, end - middle)
   shared_depth_with_uniform(text.layers()[start..middle], layer, end - middle)
-}
-
-proof fn inside_run<A: Equal + Copy + Owned>(runs: [Run<A>], count: Int, position: Int) {
-  require 0 < count <= runs.size, runs[count - 1].start <= position
-  require every i in count..runs.size { position < runs[i].start }
-
-  claim open_at(runs, position) == open_after(runs[..count])
 }
 
 proof fn run_is_uniform<A: Equal + Copy + Owned>(
@@ -389,7 +375,5 @@ proof fn run_is_uniform<A: Equal + Copy + Owned>(
 
   prove every position in start..end {
     open_at(text.runs, position) == open_after(text.runs[..index + 1])
-  } by {
-    inside_run(text.runs, index + 1, position)
   }
 }

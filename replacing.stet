@@ -108,8 +108,6 @@ inline fn Annotated.enclosing_depth(self, reader: Reader<A>, start: Int, end: In
   for index in reader.next_run..@runs.size {
     spec done = min(end, @run_end(index - 1))
 
-    invariant depth <= reader.open.size
-    invariant index == reader.next_run or @runs[index - 1].start < end
     invariant if is_ready {
       depth == if start < end { shared_depth(@layers()[start..done]) } else { reader.open.size }
     }
