@@ -32,12 +32,7 @@ pub fn Annotated.split(self, separator: Str) -> List<Annotated<A>> {
   spec pieces = @plain.text_parts(separator)
   claim result.size == pieces.size
   claim every i, part in result {
-    part.plain == pieces[i]
-      and part.is_range_of(
-        self,
-        offset_of_piece(pieces, separator.size, i),
-        offset_of_piece(pieces, separator.size, i) + part.plain.size,
-      )
+    part.plain == pieces[i] and part.is_excerpt_of(self, offset_of_piece(pieces, separator.size, i))
   }
 
   var parts = List<Annotated<A>>(), reader = Reader<A> {}, start = 0
@@ -46,11 +41,7 @@ pub fn Annotated.split(self, separator: Str) -> List<Annotated<A>> {
     invariant reader.can_reach(@runs, start)
     invariant every i, done in parts {
       done.plain == pieces[i]
-        and done.is_range_of(
-          self,
-          offset_of_piece(pieces, separator.size, i),
-          offset_of_piece(pieces, separator.size, i) + done.plain.size,
-        )
+        and done.is_excerpt_of(self, offset_of_piece(pieces, separator.size, i))
     }
 
     proof piece_is_a_range(@plain, separator, index)
@@ -66,12 +57,7 @@ pub fn Annotated.split(self, separator: Str) -> List<Annotated<A>> {
 pub fn Annotated.lines(self) -> List<Annotated<A>> {
   claim result.size == @plain.lines().size
   claim every i, line in result {
-    line.plain == @plain.lines()[i]
-      and line.is_range_of(
-        self,
-        offset_of_line(@plain, i),
-        offset_of_line(@plain, i) + line.plain.size,
-      )
+    line.plain == @plain.lines()[i] and line.is_excerpt_of(self, offset_of_line(@plain, i))
   }
 
   var lines = List<Annotated<A>>(), reader = Reader<A> {}
@@ -80,12 +66,7 @@ pub fn Annotated.lines(self) -> List<Annotated<A>> {
     invariant lines.size == index and start == offset_of_line(@plain, index)
     invariant reader.can_reach(@runs, start)
     invariant every i, done in lines {
-      done.plain == @plain.lines()[i]
-        and done.is_range_of(
-          self,
-          offset_of_line(@plain, i),
-          offset_of_line(@plain, i) + done.plain.size,
-        )
+      done.plain == @plain.lines()[i] and done.is_excerpt_of(self, offset_of_line(@plain, i))
     }
 
     proof line_is_at_its_offset(@plain, index)
@@ -100,11 +81,7 @@ pub fn Annotated.lines(self) -> List<Annotated<A>> {
 // Removes ASCII whitespace from both ends, as Str.trim does.
 pub fn Annotated.trim(self) -> Annotated<A> {
   claim result.plain == @plain.trim()
-  claim result.is_range_of(
-    self,
-    @plain.size - @plain.trim_start().size,
-    @plain.size - @plain.trim_start().size + result.plain.size,
-  )
+  claim result.is_excerpt_of(self, @plain.size - @plain.trim_start().size)
 
   @trim_start().trim_end()
 }

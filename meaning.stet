@@ -16,6 +16,11 @@ pub spec fn Annotated.is_range_of(self, source: Annotated<A>, start: Int, end: I
     and @layers() == source.layers()[start..end]
 }
 
+// The same, for a range of this text's own size.
+pub spec fn Annotated.is_excerpt_of(self, source: Annotated<A>, start: Int) -> Bool {
+  @is_range_of(source, start, start + @plain.size)
+}
+
 // Whether this text is `source` with `by` in place of start..end.
 pub spec fn Annotated.is_splice_of(
   self,
