@@ -10,3 +10,10 @@
 3. If I cut a text in two and rejoin it, every character has the same annotations in the same order.
 4. A character that an edit keeps has the annotations that it had, and is rendered inside just those.
 5. Slicing and rendering take at most linear time in the text and its annotations, however deeply they nest.
+
+## Other rules
+- An empty search string or separator matches nowhere in `replace` and `split`, and at 0 in `find`, as with a Str.
+- `trim` removes only ASCII whitespace, and `lines` drops a leading byte order mark, as a Str's do.
+- `slice` may cut between a letter and its accent, as a Str's may. `truncate` never does.
+- A negative width counts as 0, and an ellipsis that doesn't fit is left out.
+- When two annotations that are equal but not identical become one, the earlier is kept.
