@@ -1,0 +1,206 @@
+// Annotations that have their own `equals`. The proofs don't cover those, so each call is tried.
+import annotated { Annotated, Event, concat, join }
+import ./model { Pattern, Symbol, Tag, string_of }
+
+type Id = Int where 0 <= it <= 2
+
+// Marks with the same tag are equal. The id shows which of them a text has kept.
+type Mark { tag: Tag, id: Id }
+
+Mark is Equal {
+  fn equals(self, other: Self) -> Bool { @tag == other.tag }
+}
+
+data Letter { symbol: Symbol, marks: List<Mark> }
+
+fn wrapped<A: Equal + Copy + Owned>(plain: Str, annotations: [A]) -> Annotated<A> {
+  var text = Annotated<A>(plain)
+  for _, annotation in reverse annotations { text = text.annotate(annotation) }
+  text
+}
+
+fn with_marks(letters: [Letter]) -> Annotated<Mark> {
+  concat(letters.map(letter => wrapped("{letter.symbol.char}", letter.marks)))
+}
+
+fn with_tags(letters: [Letter]) -> Annotated<Tag> {
+  concat(letters.map(letter => wrapped("{letter.symbol.char}", letter.marks.map(mark => mark.tag))))
+}
+
+fn markup_by<A: Equal + Copy + Owned>(text: Annotated<A>, name_of: fn(A) -> Text) -> Text {
+  pieces = text.render().map(event => match event {
+    :open(annotation) => "<{name_of(annotation)}>"
+    :text(plain) => "[{plain}]"
+    :close(annotation) => "</{name_of(annotation)}>"
+  })
+
+  pieces.join("")
+}
+
+fn markup_with_ids(text: Annotated<Mark>) -> Text {
+  markup_by(text, mark => "{mark.tag.name}{mark.id}")
+}
+
+// The results of each edit, at every position and width that makes a difference.
+fn every_edit<A: Equal + Copy + Owned>(
+  text: Annotated<A>,
+  other: Annotated<A>,
+  part: Str,
+) -> List<Annotated<A>> {
+  var results = text.split(part) + text.lines()
+  results += [text.trim(), text.trim_start(), text.trim_end(), join([text, text], other)]
+  results += [text.replace(part, other), text.replace_first(part, other)]
+  results.push(Annotated<A>.from_events(text.render() + other.render()))
+  for start in 0..=text.plain.size {
+    results += [text.truncate(start), text.fit(start), text.center(start + 1)]
+    if text.split_at(start) is some((before, after)) { results.push(concat([after, before])) }
+    for end in start..=start + 3 {
+      if text.slice(start, end) is some(excerpt) { results.push(excerpt) }
+      if text.replace_range(start, end, other) is some(edited) { results.push(edited) }
+    }
+  }
+
+  results
+}
+
+// Short texts keep the tests that try every position quick.
+type Letters = List<Letter> where it.size <= 6
+
+test "each edit treats equal annotations as it does identical ones" (
+  letters: Letters,
+  other: Letters,
+  part: Pattern,
+) {
+  marked = every_edit(with_marks(letters), with_marks(other), string_of(part))
+  tagged = every_edit(with_tags(letters), with_tags(other), string_of(part))
+  expect marked.map(text => markup_by(text, mark => mark.tag.name))
+    == tagged.map(text => markup_by(text, tag => tag.name))
+}
+
+test "texts are equal when their annotations are, by the user's equality" (
+  first: Letters,
+  second: Letters,
+  id: Id,
+) {
+  renumbered =
+    first.map(letter => Letter { ..letter, marks: letter.marks.map(mark => Mark { ..mark, id }) })
+
+  expect with_marks(renumbered) == with_marks(first)
+  expect (with_marks(first) == with_marks(second)) == (with_tags(first) == with_tags(second))
+}
+
+// The letters as a text holds them, where a mark that carries on from the letter before is that
+// one.
+fn merged(letters: [Letter]) -> List<Letter> {
+  var result = copy letters
+  for index in 1..result.size {
+    before = result[index - 1].marks
+    for depth in 0..min(before.size, result[index].marks.size) {
+      if before[depth].tag != result[index].marks[depth].tag { break }
+      result[index].marks[depth] = before[depth]
+    }
+  }
+
+  result
+}
+
+fn offset_of(letters: [Letter], index: Int) -> Int {
+  letters[..index].sum(letter => letter.symbol.char.utf8_size())
+}
+
+fn spelled(marks: [Mark]) -> List<(Tag, Id)> { marks.map(mark => (mark.tag, mark.id)) }
+
+// Expects these very marks, and not just equal ones, both in the text and in its events.
+fn expect_letters(text: Annotated<Mark>, letters: [Letter]) {
+  expect text.plain == string_of(letters.map(letter => letter.symbol))
+  var expected = List<List<(Tag, Id)>>()
+  for letter in merged(letters) {
+    expected.grow_by(letter.symbol.char.utf8_size(), spelled(letter.marks))
+  }
+
+  expect List.filled_by(text.plain.size, at => spelled(text.annotations_at(at) else [])) == expected
+
+  var open = List<(Tag, Id)>(), rendered = List<List<(Tag, Id)>>()
+  for event in text.render() {
+    match event {
+      :open(mark) => open.push((mark.tag, mark.id))
+      :text(plain) => rendered.grow_by(plain.size, open)
+      :close(mark) => { expect open.pop() == (mark.tag, mark.id) }
+    }
+  }
+
+  expect open.is_empty() and rendered == expected
+}
+
+test "a cut and its rejoining keep each character's very annotations" (drawn: Letters) {
+  (text, letters) = (with_marks(drawn), merged(drawn))
+  for index in 0..=letters.size {
+    (before, after) = text.split_at(offset_of(letters, index)) else panic("the offset is valid")
+    expect_letters(before, letters[..index])
+    expect_letters(after, letters[index..])
+    expect_letters(concat([before, after]), letters)
+  }
+}
+
+test "a replacement goes inside the very annotations of what it replaces" (
+  drawn: Letters,
+  by: Letters,
+) {
+  (text, letters) = (with_marks(drawn), merged(drawn))
+  inside = letters.map(outer => merged(by)
+    .map(inner => Letter { ..inner, marks: outer.marks + inner.marks }))
+
+  for index, letter in letters {
+    (start, end) = (offset_of(letters, index), offset_of(letters, index + 1))
+    edited = text.replace_range(start, end, with_marks(by)) else panic("the range is valid")
+    expect_letters(edited, letters[..index] + inside[index] + letters[index + 1..])
+
+    var everywhere = List<Letter>()
+    for at, other in letters {
+      if other.symbol == letter.symbol { everywhere += inside[at] } else { everywhere.push(other) }
+    }
+
+    expect_letters(text.replace("{letter.symbol.char}", with_marks(by)), everywhere)
+  }
+}
+
+const red_0 = Mark { tag: :red, id: 0 }
+const red_1 = Mark { tag: :red, id: 1 }
+const bold_0 = Mark { tag: :bold, id: 0 }
+
+test "when an edit makes equal annotations meet, the earlier is kept" {
+  text = concat([wrapped("a", [red_0]), wrapped<Mark>("-", []), wrapped("b", [red_1])])
+  expect markup_with_ids(text) == "<red0>[a]</red0>[-]<red1>[b]</red1>"
+  expect markup_with_ids(text.replace("-", Annotated<Mark>())) == "<red0>[ab]</red0>"
+  expect markup_with_ids(text.replace("a-", Annotated<Mark>())) == "<red1>[b]</red1>"
+  expect markup_with_ids(text.replace("a-", wrapped("c", [red_0]))) == "<red0>[cb]</red0>"
+}
+
+test "from_events lets an equal annotation close one, and keeps the one that opened" (
+  letters: Letters,
+  id: Id,
+) {
+  strings = letters.map(letter => "{letter.symbol.char}")
+  var events = List<Event<Mark>>()
+  for index, letter in letters {
+    for mark in letter.marks { events.push(:open(mark)) }
+    events.push(:text(strings[index]))
+    for _, mark in reverse letter.marks { events.push(:close(Mark { ..mark, id })) }
+  }
+
+  expect_letters(Annotated<Mark>.from_events(events), letters)
+}
+
+test "from_events refuses a close that the user's equality tells apart" {
+  expect Annotated<Mark>.from_events([:open(red_0), :close(bold_0)]) fails :unexpected_close(1)
+}
+
+test "an annotation that isn't even equal to itself stays on its characters" {
+  text = wrapped("abc", [1.0, 0.0 / 0.0, 2.0])
+  (before, after) = text.split_at(1) else panic("1 is inside the text")
+  expect markup_by(concat([before, after]), number => "{number}")
+    == "<1><NaN><2>[a]</2></NaN><NaN><2>[bc]</2></NaN></1>"
+  expect markup_by(text.replace("b", Annotated<F64>("-")), number => "{number}")
+    == "<1><NaN><2>[a-c]</2></NaN></1>"
+  expect Annotated<F64>.from_events(text.render()) fails :unexpected_close(5)
+}
