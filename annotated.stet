@@ -5,7 +5,7 @@
 //
 // Helpers write `claim if is_ready { … }` and not `proved require`, and there's no `must` line.
 // Either would be proved again in each user's release, which fails if their annotations have an
-// `equals` of their own.
+// `equals` of their own. test/release.sh releases such a program.
 
 pub module
 
