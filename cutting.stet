@@ -24,7 +24,18 @@ pub fn Annotated.split_at(self, position: Int) -> (Annotated<A>, Annotated<A>)? 
 }
 
 // Returns the offset at which `part` first occurs, whatever annotations it crosses.
-pub fn Annotated.find(self, part: Str) -> Int? { @plain.bytes.find_bytes(part) }
+pub fn Annotated.find(self, part: Str) -> Int? {
+  claim (result is not none) == any start in 0..=@plain.size { appears_at(@plain, part, start) }
+  claim if result is some(start) {
+    appears_at(@plain, part, start)
+      and every earlier in 0..start { not appears_at(@plain, part, earlier) }
+  }
+
+  // A match can always be cut out.
+  claim if result is some(start) { @plain.slice(start, start + part.size) == part }
+
+  @plain.bytes.find_bytes(part)
+}
 
 // Splits the text at each `separator`, as Str.split_text does. Empty parts are kept, and an empty
 // separator splits nothing.

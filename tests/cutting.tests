@@ -46,6 +46,22 @@ test "a search matches across style boundaries" {
     == ["<red>a</red>", "<bold>b</bold>", "<bold>c</bold>"]
 }
 
+test "find gives the first match, and finds an empty string at 0" (
+  cells: List<Cell>,
+  part: Pattern,
+) {
+  before = split_cells(cells, part)[0]
+  expected: Int? = if part.is_empty() {
+    0
+  } else if before.size < cells.size {
+    offset_of(cells, before.size)
+  } else {
+    none
+  }
+
+  expect text_of(cells).find(string_of(part)) == expected
+}
+
 test "split gives the parts that a string would" (cells: List<Cell>, separator: Pattern) {
   text = text_of(cells)
   parts = text.split(string_of(separator))
