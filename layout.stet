@@ -11,24 +11,37 @@ pub fn Annotated.width(self) -> Int { unicode.display_width(@plain) }
 // Adds `fill` after the text until it's `columns` wide. Text that's already wider is unchanged, and
 // a column that a wide `fill` doesn't fit in gets a space.
 pub fn Annotated.pad_end(self, columns: Int, fill: Char = ' ') -> Annotated<A> {
+  claim result.plain == unicode.pad_end(@plain, columns, fill)
   claim result.is_padding_of(self, 0)
+  claim if fill == ' ' { result.plain == @plain + spaces(columns - @width()) }
 
-  @between("", padding(@missing_columns(columns), fill))
+  @between("", padding_after(@plain, columns, fill))
 }
 
 // Adds `fill` before the text until it's `columns` wide.
 pub fn Annotated.pad_start(self, columns: Int, fill: Char = ' ') -> Annotated<A> {
+  claim result.plain == unicode.pad_start(@plain, columns, fill)
   claim result.is_padding_of(self, result.plain.size - @plain.size)
+  claim if fill == ' ' { result.plain == spaces(columns - @width()) + @plain }
 
-  @between(padding(@missing_columns(columns), fill), "")
+  @between(padding_before(@plain, columns, fill), "")
 }
 
 // Adds `fill` on both sides until the text is `columns` wide. An odd column goes at the end.
 pub fn Annotated.center(self, columns: Int, fill: Char = ' ') -> Annotated<A> {
-  claim any start in 0..=result.plain.size { result.is_padding_of(self, start) }
+  spec spare = max(columns - unicode.display_width(@plain), 0)
+  spec before = unicode.pad_end("", spare / 2, fill)
+  claim result.plain == before + @plain + unicode.pad_end("", spare - spare / 2, fill)
+  claim result.is_padding_of(self, before.size)
+  claim if fill == ' ' {
+    result.plain == spaces(spare / 2) + @plain + spaces(spare - spare / 2)
+  }
+
+  // The prover can't match those two halves with the ones that unicode.center makes.
+  tested claim result.plain == unicode.center(@plain, columns, fill)
 
   missing = @missing_columns(columns)
-  @between(padding(missing / 2, fill), padding(missing - missing / 2, fill))
+  @between(padding_after("", missing / 2, fill), padding_after("", missing - missing / 2, fill))
 }
 
 // Cuts the text to at most `columns` wide, without splitting a character that a person sees. If
@@ -51,11 +64,25 @@ fn Annotated.missing_columns(self, columns: Int) -> Int {
   if columns > width { columns - width } else { 0 }
 }
 
-fn padding(columns: Int, fill: Char) -> Text { unicode.pad_end("", columns, fill) }
+// These return just what the package unicode adds to a string.
+fn padding_after(plain: Str, columns: Int, fill: Char) -> Text {
+  claim plain + result == unicode.pad_end(plain, columns, fill)
+  claim if fill == ' ' { result == spaces(columns - unicode.display_width(plain)) }
+
+  unicode.pad_end(plain, columns, fill)[plain.size..]
+}
+
+fn padding_before(plain: Str, columns: Int, fill: Char) -> Text {
+  claim result + plain == unicode.pad_start(plain, columns, fill)
+  claim if fill == ' ' { result == spaces(columns - unicode.display_width(plain)) }
+
+  padded = unicode.pad_start(plain, columns, fill)
+  padded[..padded.size - plain.size]
+}
 
 fn Annotated.between(self, before: Str, after: Str) -> Annotated<A> {
   claim result.is_padding_of(self, before.size)
-  claim result.plain.size == before.size + @plain.size + after.size
+  claim result.plain == before + @plain + after
 
   var padded = Annotated<A>.new(before)
   padded.append(self)

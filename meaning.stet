@@ -43,6 +43,8 @@ pub spec fn Annotated.is_padding_of(self, source: Annotated<A>, start: Int) -> B
     and @layers() == uniform<A>([], start) + source.layers() + uniform<A>([], @plain.size - end)
 }
 
+pub spec fn spaces(count: Int) -> [u8] { repeated_byte(' ', max(count, 0)) }
+
 // The layers of a text after each occurrence of `part` is replaced.
 pub spec fn replaced_layers<A: Equal + Copy + Owned>(
   plain: [u8],

@@ -21,6 +21,7 @@ pub fn make_each_edit(
   part: Str,
   start: Int,
   end: Int,
+  fill: Char,
   events: [Event<Text>],
 ) {
   claim never panics
@@ -30,5 +31,6 @@ pub fn make_each_edit(
   _ = (text.slice(start, end), text.split_at(start), text.split(part), text.lines(), text.trim())
   _ = (text.replace(part, other), text.replace_first(part, other))
   _ = (text.replace_range(start, end, other), text.render())
+  _ = (text.pad_start(start, fill), text.pad_end(start, fill), text.center(start, fill))
   _ = Annotated<Text>.from_events(events) catch _ { return }
 }

@@ -14,6 +14,13 @@ test "padding has no annotations" {
   expect markup(text.center(6, '─')) == "─<red>日a</red>──"
 }
 
+test "a column that a wide fill doesn't fit in gets a space" {
+  text = tagged("日", [:red])
+  expect markup(text.pad_end(5, '日')) == "<red>日</red>日 "
+  expect markup(text.pad_start(5, '日')) == "日 <red>日</red>"
+  expect markup(text.center(9, '日')) == "日 <red>日</red>日日"
+}
+
 test "padding adds what it would to a string" (cells: List<Cell>, columns: Columns) {
   text = text_of(cells)
   fill: Char = each(' ', '─', '日', '\u{301}')
