@@ -47,16 +47,41 @@ pub fn Annotated.center(self, columns: Int, fill: Char = ' ') -> Annotated<A> {
 // Cuts the text to at most `columns` wide, without splitting a character that a person sees. If
 // anything is lost, `ellipsis` replaces it as in `replace_range`, unless that doesn't fit either.
 pub fn Annotated.truncate(self, columns: Int, ellipsis: Str = "…") -> Annotated<A> {
-  room = max(columns, 0)  // A negative width counts as 0, as it does for a string.
-  if @width() <= room { return self }
-  marker = if unicode.display_width(ellipsis) <= room { ellipsis } else { "" }
-  kept = unicode.truncate(@plain, room - unicode.display_width(marker), "")
-  @splice(kept.size, @plain.size, Annotated<A>.new(marker))
+  claim result.plain == unicode.truncate(@plain, columns, ellipsis)
+  claim if result.plain == @plain {
+    identical(result, self)
+  } else {
+    fits = unicode.display_width(ellipsis) <= max(columns, 0)
+    result.is_truncation_of(self, if fits { ellipsis } else { "" })
+  }
+
+  (kept, marker) = find_cut(@plain, columns, ellipsis) else return self
+  @splice(kept, @plain.size, Annotated<A>.new(marker))
 }
 
 // Truncates or pads the text, to make it `columns` wide.
 pub fn Annotated.fit(self, columns: Int, ellipsis: Str = "…") -> Annotated<A> {
+  claim result.plain == unicode.fit(@plain, columns, ellipsis)
+  claim result.is_padding_of(@truncate(columns, ellipsis), 0)
+
   @truncate(columns, ellipsis).pad_end(columns)
+}
+
+// Returns where the package unicode cuts a string and what it adds there, or none if it doesn't.
+fn find_cut(plain: Str, columns: Int, ellipsis: Str) -> (Size, Str)? {
+  spec expected = unicode.truncate(plain, columns, ellipsis)
+  claim (result is none) == (expected == plain)
+  claim if result is some((kept, marker)) {
+    plain.is_boundary(kept)
+      and expected == plain.bytes[..kept] + marker.bytes
+      and marker == if unicode.display_width(ellipsis) <= max(columns, 0) { ellipsis } else { "" }
+  }
+
+  truncated = unicode.truncate(plain, columns, ellipsis)
+  if truncated == plain { return none }
+  room = max(columns, 0)  // A negative width counts as 0, as it does for a string.
+  marker = if unicode.display_width(ellipsis) <= room { ellipsis } else { "" }
+  (truncated.size - marker.size, marker)
 }
 
 fn Annotated.missing_columns(self, columns: Int) -> Int {

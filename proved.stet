@@ -13,8 +13,8 @@ pub fn cut_and_rejoin(text: Annotated<Text>, position: Int) -> Annotated<Text>? 
   concat([before, after])
 }
 
-// No offset, search or list of events makes an edit panic. The helpers that rely on where a reader
-// is are `inline`, so that this proof sees what their callers know.
+// No offset, width, search or list of events makes an edit panic. The helpers that rely on where a
+// reader is are `inline`, so that this proof sees what their callers know.
 pub fn make_each_edit(
   text: Annotated<Text>,
   other: Annotated<Text>,
@@ -32,5 +32,6 @@ pub fn make_each_edit(
   _ = (text.replace(part, other), text.replace_first(part, other))
   _ = (text.replace_range(start, end, other), text.render())
   _ = (text.pad_start(start, fill), text.pad_end(start, fill), text.center(start, fill))
+  _ = (text.truncate(start, part), text.fit(start, part), text.width(), text.find(part))
   _ = Annotated<Text>.from_events(events) catch _ { return }
 }

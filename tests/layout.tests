@@ -74,6 +74,35 @@ test "truncating leaves the annotations of what it keeps" (cells: List<Cell>, co
   expect_cells(truncated, cells[..kept] + inside(shared_tags(cells[kept..]), spaces(1)))
 }
 
+// These don't lean on unicode.truncate, which the code and its claims both call.
+test "a cell never overflows its column, and loses no more than it has to" (
+  cells: List<Cell>,
+  columns: Columns,
+) {
+  (text, room) = (text_of(cells), max(columns, 0))
+  ellipsis = each("…", "", "...", "日")
+  truncated = text.truncate(columns, ellipsis)
+  expect text.fit(columns, ellipsis).width() == room
+  if text.width() <= room {
+    expect truncated == text
+  } else {
+    // A wide character can't be split, so one column may be left over.
+    expect room - 1 <= truncated.width() <= room
+  }
+}
+
+test "fit keeps the annotations of what it keeps, and gives its padding none" {
+  text = concat([tagged("a", [:red]), tagged("日本", [:red, :bold])])
+  expect markup(text.fit(3)) == "<red>a<bold>…</bold></red> "
+  expect markup(text.fit(6)) == "<red>a<bold>日本</bold></red> "
+}
+
+test "text that already ends with the ellipsis is cut like any other" {
+  text = concat([tagged("a.", [:red]), tagged("..", [:bold])])
+  expect markup(text.truncate(3, "..")) == "<red>a</red>.."
+  expect text.truncate(4, "..") == text
+}
+
 test "extreme widths don't overflow" {
   text = tagged("ab", [:red])
   lowest = Int.min_value()
