@@ -1,13 +1,11 @@
 // Two uses of the package: a coloured table for a terminal, and excerpts from a tagged sentence.
-import annotated { Annotated, concat, join }
+import annotated { Annotated, join }
 
 table Style | code: Int {
   bold      | 1
   red       | 31
   green     | 32
 }
-
-fn styled(plain: Str, style: Style) -> Annotated<Style> { Annotated<Style>(plain).annotate(style) }
 
 // A terminal can't end one style of several, so each close resets them all and restores the rest.
 fn to_ansi(text: Annotated<Style>) -> Text {
@@ -29,11 +27,27 @@ fn to_ansi(text: Annotated<Style>) -> Text {
   output
 }
 
+// A report with a tab between its columns, as a parser of its markup would give it.
+fn read_report() -> Annotated<Style> {
+  Annotated<Style>.from_events([
+    :text("build\t"),
+    :open(:green),
+    :text("passed"),
+    :close(:green),
+    :text("\n配置\t"),
+    :open(:red),
+    :open(:bold),
+    :text("failed:"),
+    :close(:bold),
+    :text(" no space left on the disk\n"),
+    :close(:red),
+  ])
+}
+
 fn print_table() {
-  failure = concat([styled("failed:", :bold), Annotated<Style>(" no space left on the disk")])
-  rows = [("build", styled("passed", :green)), ("配置", failure.annotate(:red))]
-  for (job, status) in rows {
-    cells = [styled(job, :bold).pad_end(6), status.fit(18)]
+  for row in read_report().lines() {
+    [job, status] = row.split("\t") else panic("each row has two columns")
+    cells = [job.annotate(:bold).pad_end(6), status.fit(18)]
     Console.print("| {to_ansi(join(cells, Annotated<Style>(" | ")))} |")
   }
 }

@@ -2,7 +2,7 @@ import system { FakeLog, FakeStdout }
 
 test "the demo prints a table that lines up, and excerpts that keep their tags" {
   var stdout = FakeStdout.new()
-  with Console = edit stdout, Log = FakeLog.new() { main() }
+  with Console = edit stdout, Log = FakeLog.new() { expect main() == 0 }
   expect stdout.out.utf8_lossy().lines() == [
     "| \u{1b}[1mbuild\u{1b}[0m  | \u{1b}[32mpassed\u{1b}[0m             |",
     "| \u{1b}[1m配置\u{1b}[0m   | \u{1b}[31m\u{1b}[1mfailed:\u{1b}[0;31m no space …\u{1b}[0m |",
