@@ -1,10 +1,11 @@
-// Runs each call on texts so large that quadratic work would take hours, and checks its answer.
+// Runs each call on texts so large that quadratic work would take minutes or hours, and checks its
+// answer.
 import annotated { Annotated, Event, concat, join }
 
-const size = 500_000
+const full_size = 500_000
 
-// Each call needs a small fraction of this, even on a slow machine.
-const time_limit = 20s
+// This only catches a gross slowdown, since it has to hold on a slow or busy machine.
+const time_limit = 10s
 
 type Failed { name: Text }
 
@@ -12,56 +13,149 @@ Failed is Shown {
   fn text(self) -> Text { "{@name} was wrong or too slow" }
 }
 
-fn check<E>(name: Str, is_right: fn() -> Bool fails E) {
-  started = Clock.monotonic()
-  was_right = is_right()
-  elapsed = Clock.monotonic() - started
-  Console.print("{name}: {elapsed.ms()} ms")
-  if not was_right or elapsed > time_limit { fail Failed { name } }
-}
-
-// Every "ab" is one level deeper than the last, and then every "c" is one level shallower.
-fn staircase() -> Annotated<Int> {
+// Every `up` is one level deeper than the last, `top` is as deep as the last of them, and then
+// every `down` is one level shallower.
+fn staircase(size: Int, up: Str, top: Str, down: Str) -> Annotated<Int> {
   var events = List<Event<Int>>()
-  for level in 0..size { events += [:open(level), :text("ab")] }
-  for level in reverse 0..size { events += [:text("c"), :close(level)] }
+  for level in 0..size { events += [:open(level), :text(up)] }
+  events.push(:text(top))
+  for level in reverse 0..size { events += [:text(down), :close(level)] }
   Annotated<Int>.from_events(events)
 }
 
-fn check_deep_text() {
-  text = staircase()
-  middle = 2 * size
-  check("deep render", () => text.render().size == 4 * size - 1)
-  check("deep from_events", () => Annotated<Int>.from_events(text.render()) == text)
-  check("deep slice", () => text.slice(middle, middle + 1)?.annotations_at(0)?.size == size)
-  check("deep annotate", () => text.annotate(-1).annotations_at(middle)?.size == size + 1)
-  check("deep cut and rejoin", () => {
-    text.split_at(middle) is some((before, after)) and concat([before, after]) == text
-  })
-
-  check("deep replace", () => text.replace("a", Annotated<Int>("a")) == text)
-  check(
-    "deep replace across runs",
-    () => text.replace("ba", Annotated<Int>("-")).plain.count("-") == size - 1,
-  )
-  check("deep delete", () => text.replace("ab", Annotated<Int>("")).render().size == 3 * size)
-  check("deep split", () => text.split("ab").size == size + 1)
-  check("deep truncate", () => text.truncate(middle).width() == middle)
-  check("deep center", () => text.center(4 * size).width() == 4 * size)
+// Each of these has `size` annotations.
+type Samples {
+  size: Int,
+  deep: Annotated<Int>,
+  // All but one of its lines are empty, since each other line needs its own copy of the nesting.
+  blank: Annotated<Int>,
+  words: List<Annotated<Int>>,
+  wide: Annotated<Int>,
 }
 
-fn check_wide_text() {
-  words = List.filled_by(size, index => Annotated<Int>("word").annotate(index))
-  text = join(words, Annotated<Int>("\n"))
-  check("wide join", () => join(words, Annotated<Int>("\n")).plain.size == 5 * size - 1)
-  check("wide render", () => text.render().size == 4 * size - 1)
-  check("wide slice", () => text.slice(5, text.plain.size)?.render().size == 4 * size - 5)
-  check("wide split", () => text.split("\n") == words)
-  check("wide lines", () => text.lines() == words)
-  check("wide replace", () => text.replace("\n", Annotated<Int>("")) == concat(words))
+fn Samples.new(size: Int) -> Samples {
+  words = List.filled_by(size, index => plain("word").annotate(index))
+  Samples {
+    size,
+    deep: staircase(size, "ab", "", "c"),
+    blank: staircase(size, "\n", "x", "\n"),
+    words,
+    wide: join(words, plain("\n")),
+  }
+}
+
+fn plain(string: Str) -> Annotated<Int> { Annotated<Int>(string) }
+
+fn depth_at(text: Annotated<Int>, position: Int) -> Int? { text.annotations_at(position)?.size }
+
+type Call =
+  | deep_render
+  | deep_from_events
+  | deep_slice
+  | deep_annotate
+  | deep_cut_and_rejoin
+  | deep_append
+  | deep_find
+  | deep_split
+  | deep_lines
+  | deep_trim
+  | deep_trim_start
+  | deep_trim_end
+  | deep_replace
+  | deep_replace_across_runs
+  | deep_replace_by_annotated
+  | deep_delete
+  | deep_replace_first
+  | deep_replace_range
+  | deep_insert
+  | deep_truncate
+  | deep_fit
+  | deep_pad_start
+  | deep_pad_end
+  | deep_center
+  | wide_join
+  | wide_render
+  | wide_from_events
+  | wide_slice
+  | wide_split
+  | wide_lines
+  | wide_trim
+  | wide_replace
+  | wide_replace_first
+  | wide_replace_range
+  | wide_fit
+
+// Makes the call, and returns whether its answer was right.
+fn Samples.check(self, call: Call) -> Bool {
+  size = @size
+  middle = 2 * size
+  match call {
+    :deep_render => @deep.render().size == 4 * size - 1
+    :deep_from_events => Annotated<Int>.from_events(@deep.render()) == @deep
+    :deep_slice => @deep.slice(middle, middle + 1)?.annotations_at(0)?.size == size
+    :deep_annotate => depth_at(@deep.annotate(-1), middle) == size + 1
+    :deep_cut_and_rejoin => {
+      @deep.split_at(middle) is some((before, after)) and concat([before, after]) == @deep
+    }
+    :deep_append => {
+      var text = copy @deep
+      for word in @words {
+        text.append(word)
+        text.add("\n")
+      }
+
+      text == concat([@deep, @wide, plain("\n")])
+    }
+
+    // This nearly matches at every step.
+    :deep_find => @deep.find("ab".repeat(size / 2) + "c") == middle - size / 2 * 2
+    :deep_split => @deep.split("ab").size == size + 1
+    :deep_lines => @blank.lines().get(size) == @blank.slice(size, size + 1)
+    :deep_trim => depth_at(@blank.trim(), 0) == size
+    :deep_trim_start => @blank.trim_start() == @blank.slice(size, 2 * size + 1)
+    :deep_trim_end => @blank.trim_end() == @blank.slice(0, size + 1)
+
+    :deep_replace => @deep.replace("a", plain("a")) == @deep
+    :deep_replace_across_runs => @deep.replace("ba", plain("-")).plain.count("-") == size - 1
+    :deep_replace_by_annotated => {
+      @deep.replace("a", plain("a").annotate(-1)).render().size == 7 * size - 1
+    }
+    :deep_delete => @deep.replace("ab", plain("")).render().size == 3 * size
+    :deep_replace_first => depth_at(@deep.replace_first("bc", @deep), 2 * middle - 1) == 2 * size
+    :deep_replace_range => {
+      @deep.replace_range(1, 3 * size - 1, plain("-")) == plain("a-c").annotate(0)
+    }
+    :deep_insert => {
+      @deep.replace_range(middle, middle, @deep)?.annotations_at(2 * middle)?.size == 2 * size
+    }
+
+    :deep_truncate => @deep.truncate(middle).width() == middle
+    :deep_fit => depth_at(@deep.fit(middle), middle - 2) == size
+    :deep_pad_start => depth_at(@deep.pad_start(4 * size), size + middle) == size
+    :deep_pad_end => @deep.pad_end(4 * size).width() == 4 * size
+    :deep_center => @deep.center(4 * size).width() == 4 * size
+
+    :wide_join => join(@words, plain("\n")).plain.size == 5 * size - 1
+    :wide_render => @wide.render().size == 4 * size - 1
+    :wide_from_events => Annotated<Int>.from_events(@wide.render()) == @wide
+    :wide_slice => @wide.slice(5, @wide.plain.size)?.render().size == 4 * size - 5
+    :wide_split => @wide.split("\n") == @words
+    :wide_lines => @wide.lines() == @words
+    :wide_trim => @wide.trim() == @wide
+    :wide_replace => @wide.replace("\n", plain("")) == concat(@words)
+    :wide_replace_first => @wide.replace_first("\n", @wide).render().size == 8 * size - 6
+    :wide_replace_range => @wide.replace_range(0, 5 * size - 5, plain("")) == @words.last()
+    :wide_fit => @wide.fit(middle).width() == middle
+  }
 }
 
 fn main() {
-  check_deep_text()
-  check_wide_text()
+  samples = Samples.new(full_size)
+  for call in Call.all {
+    started = Clock.monotonic()
+    was_right = samples.check(call)
+    elapsed = Clock.monotonic() - started
+    Console.print("{call.name}: {elapsed.ms()} ms")
+    if not was_right or elapsed > time_limit { fail Failed { name: call.name } }
+  }
 }
