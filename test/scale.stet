@@ -1,5 +1,5 @@
 // Runs each call on texts so large that quadratic work would take minutes or hours, and checks its
-// answer.
+// answer. growth.py counts the work of the same calls.
 import annotated { Annotated, Event, concat, join }
 
 const full_size = 500_000
@@ -52,6 +52,7 @@ type Call =
   | deep_render
   | deep_from_events
   | deep_slice
+  | deep_slice_across_runs
   | deep_annotate
   | deep_cut_and_rejoin
   | deep_append
@@ -93,6 +94,7 @@ fn Samples.check(self, call: Call) -> Bool {
     :deep_render => @deep.render().size == 4 * size - 1
     :deep_from_events => Annotated<Int>.from_events(@deep.render()) == @deep
     :deep_slice => @deep.slice(middle, middle + 1)?.annotations_at(0)?.size == size
+    :deep_slice_across_runs => @deep.slice(1, 3 * size)?.render().size == 4 * size - 1
     :deep_annotate => depth_at(@deep.annotate(-1), middle) == size + 1
     :deep_cut_and_rejoin => {
       @deep.split_at(middle) is some((before, after)) and concat([before, after]) == @deep
