@@ -162,6 +162,7 @@ inline fn Annotated.append_range(
 ) {
   spec is_ready =
     source.is_range(start, end) and (old reader).can_continue(old self, source.runs, start)
+  require end <= source.plain.size
   claim if is_ready { reader.can_continue(self, source.runs, end) }
   claim if is_ready { @plain == old @plain + source.plain.bytes[start..end] }
   claim if is_ready {
@@ -170,6 +171,7 @@ inline fn Annotated.append_range(
 
   var at = start
   while at < end {
+    decreases end - at
     invariant if is_ready { reader.can_continue(self, source.runs, at) }
     invariant if is_ready { @plain == old @plain + source.plain.bytes[start..at] }
     invariant if is_ready {

@@ -13,8 +13,8 @@ pub fn cut_and_rejoin(text: Annotated<Text>, position: Int) -> Annotated<Text>? 
   concat([before, after])
 }
 
-// No offset, width, search or list of events makes an edit panic. The helpers that rely on where a
-// reader is are `inline`, so that this proof sees what their callers know.
+// No offset, width, search or list of events makes an edit panic or hang. The helpers that rely on
+// where a reader is are `inline`, so that this proof sees what their callers know.
 pub fn make_each_edit(
   text: Annotated<Text>,
   other: Annotated<Text>,
@@ -25,6 +25,7 @@ pub fn make_each_edit(
   events: [Event<Text>],
 ) {
   claim never panics
+  claim terminates
 
   _ = (Annotated<Text>.new(part), text.annotate("tag"), text.annotations_at(start))
   _ = (concat([text, other]), join([text, text], other))
