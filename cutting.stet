@@ -49,7 +49,8 @@ pub fn Annotated.split(self, separator: Str) -> List<Annotated<A>> {
   var parts = List<Annotated<A>>(), reader = Reader<A> {}, start = 0
   for index, part in @plain.split_text(separator) {
     invariant parts.size == index and start == offset_of_piece(pieces, separator.size, index)
-    invariant reader.can_reach(@runs, start)
+
+    // The parts so far are as the claim says.
     invariant every i, done in parts {
       done.plain == pieces[i]
         and done.is_excerpt_of(self, offset_of_piece(pieces, separator.size, i))

@@ -64,7 +64,11 @@ pub fn Annotated.from_events(events: [Event<A>]) -> Annotated<A> fails Unbalance
   for index, event in events {
     invariant closes_match(events[..index]) and open == left_open(events[..index])
     invariant 0 <= written <= open.size and open[..written].is_prefix_of(text.open_at_end)
+
+    // The text has the characters of the events so far,
     invariant text.plain == plain_of_events(events[..index])
+
+    // each inside the annotations that were open around it.
     invariant text.layers() == layers_of_events(events[..index])
 
     match event {
