@@ -16,4 +16,5 @@
 - `trim` removes only ASCII whitespace, and `lines` drops a leading byte order mark, as a Str's do.
 - `slice` may cut between a letter and its accent, as a Str's may. `truncate` never does.
 - A negative width counts as 0, and an ellipsis that doesn't fit is left out.
-- When two annotations that are equal but not identical become one, the earlier is kept.
+- When two annotations that are equal but not identical become one, the earlier is kept. `from_events` lets an annotation be closed by any that's equal to it.
+- An annotation that isn't equal to itself, such as a NaN, stays on its characters and renders balanced. But it's closed and reopened where a cut was rejoined, and `from_events` can't close it.

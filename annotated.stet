@@ -4,7 +4,7 @@
 // all that a text means. Positions are byte offsets in `plain`, as they are in a Str.
 //
 // Helpers write `claim if is_ready { … }` and not `proved require`, and there's no `must` line.
-// Either would be proved again in each user's release, which fails if their annotations have an
+// With those, each user's release proves the claims again, which fails if their annotations have an
 // `equals` of their own. test/release.sh releases such a program.
 
 pub module
