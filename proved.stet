@@ -15,9 +15,14 @@ pub fn cut_and_rejoin(text: Annotated<Text>, position: Int) -> Annotated<Text>? 
 
 // No offset, width, search or list of events makes an edit panic or hang. The helpers that rely on
 // where a reader is are `inline`, so that this proof sees what their callers know.
+//
+// The proof only covers the calls that are written here. So each public function is called
+// directly, and every argument is one of these parameters.
 pub fn make_each_edit(
   text: Annotated<Text>,
   other: Annotated<Text>,
+  parts: [Annotated<Text>],
+  annotation: Text,
   part: Str,
   start: Int,
   end: Int,
@@ -27,9 +32,14 @@ pub fn make_each_edit(
   claim never panics
   claim terminates
 
-  _ = (Annotated<Text>.new(part), text.annotate("tag"), text.annotations_at(start))
-  _ = (concat([text, other]), join([text, text], other))
-  _ = (text.slice(start, end), text.split_at(start), text.split(part), text.lines(), text.trim())
+  var appended = copy text, added = copy text
+  appended.append(other)
+  added.add(part)
+
+  _ = (Annotated<Text>.new(part), text.annotate(annotation), text.annotations_at(start))
+  _ = (concat(parts), join(parts, other))
+  _ = (text.slice(start, end), text.split_at(start), text.split(part), text.lines())
+  _ = (text.trim(), text.trim_start(), text.trim_end())
   _ = (text.replace(part, other), text.replace_first(part, other))
   _ = (text.replace_range(start, end, other), text.render())
   _ = (text.pad_start(start, fill), text.pad_end(start, fill), text.center(start, fill))
