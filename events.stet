@@ -59,6 +59,13 @@ pub fn Annotated.from_events(events: [Event<A>]) -> Annotated<A> fails Unbalance
     result.plain == plain_of_events(events) and result.layers() == layers_of_events(events)
   }
 
+  // A failure names the first close that's wrong, or if none is, counts what's left open.
+  claim if fails :unexpected_close(at) {
+    at < events.size and closes_match(events[..at]) and not closes_match(events[..at + 1])
+  }
+
+  claim if fails :unclosed(count) { closes_match(events) and count == left_open(events).size }
+
   // The first `written` annotations in `open` are already open in `text`.
   var text = Annotated<A>.new(), open = List<A>(), written = 0
   for index, event in events {
