@@ -24,6 +24,7 @@ pub type Annotated<A: Equal + Copy + Owned> {
   claim is_cover(@runs, @plain.size)
   claim every run in @runs { @plain.is_boundary(run.start) }
   claim keeps_all_it_can(@runs)
+  claim each_run_differs(@runs)
   claim identical(@open_at_end, open_after(@runs))
 
 // The form that push_run keeps is unique, so equal fields mean equal characters and annotations.

@@ -23,6 +23,7 @@ Unbalanced is Shown {
 // empty, and an annotation stays open for as long as the nesting allows.
 pub fn Annotated.render(self) -> List<Event<A>> {
   claim is_balanced(result)
+  claim has_no_needless_events(result)
   claim plain_of_events(result) == @plain and layers_of_events(result) == @layers()
 
   var events = List<Event<A>>(), open = List<A>()
@@ -32,10 +33,14 @@ pub fn Annotated.render(self) -> List<Event<A>> {
     invariant open == open_after(@runs[..index])
     invariant plain_of_events(events) == @plain.bytes[..done]
     invariant layers_of_events(events) == @layers()[..done]
+    invariant has_no_needless_events(events)
+    invariant if index == 0 { events.size == 0 } else { events.last() is some(:text(_)) }
 
     close_down_to(run.kept, edit open, edit events)
     spec before = events
-    for annotation in run.opened {
+    for count, annotation in run.opened {
+      invariant has_no_needless_events(events)
+      invariant if count == 0 { identical(events, before) } else { events.last() is some(:open(_)) }
       invariant closes_match(events) and open == left_open(events)
       invariant plain_of_events(events) == plain_of_events(before)
       invariant layers_of_events(events) == layers_of_events(before)
@@ -105,6 +110,15 @@ fn close_down_to<A: Equal + Copy + Owned>(
   claim open == (old open)[..min(depth, (old open).size)]
   claim plain_of_events(events) == plain_of_events(old events)
   claim layers_of_events(events) == layers_of_events(old events)
+  claim if has_no_needless_events(old events) and (old events).last() is not some(:open(_)) {
+    has_no_needless_events(events)
+  }
+
+  claim if (old open).size > depth {
+    events.last() is some(:close(closed)) and closed == (old open)[depth]
+  } else {
+    identical(events, old events)
+  }
 
   while open.size > depth and open.pop() is some(annotation) { events.push(:close(annotation)) }
 }

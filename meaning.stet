@@ -173,6 +173,22 @@ spec fn closes_match<A: Equal + Copy + Owned>(events: [Event<A>]) -> Bool {
   }
 }
 
+// Whether no text is empty or follows another, no annotation is empty, and none is closed only for
+// an equal one to open in its place.
+pub spec fn has_no_needless_events<A: Equal + Copy + Owned>(events: [Event<A>]) -> Bool {
+  (every event in events {
+    if event is :text(plain) { plain.size > 0 }
+  }) and every i in 1..events.size { not is_needless_pair(events[i - 1], events[i]) }
+}
+
+spec fn is_needless_pair<A: Equal + Copy + Owned>(first: Event<A>, second: Event<A>) -> Bool {
+  match first {
+    :open(_) => second is :close(_)
+    :text(_) => second is :text(_)
+    :close(closed) => second is :open(opened) and opened == closed
+  }
+}
+
 // The annotations that are open after these events, outermost first.
 spec fn left_open<A: Equal + Copy + Owned>(events: [Event<A>]) -> [A] {
   last = events.last() else return []
@@ -232,6 +248,13 @@ spec fn is_cover<A: Equal + Copy + Owned>(runs: [Run<A>], size: Int) -> Bool {
 spec fn keeps_all_it_can<A: Equal + Copy + Owned>(runs: [Run<A>]) -> Bool {
   every i, run in runs {
     run.kept == common_depth(open_after(runs[..i]), open_after(runs[..i + 1]))
+  }
+}
+
+// Whether each run after the first closes or opens something.
+spec fn each_run_differs<A: Equal + Copy + Owned>(runs: [Run<A>]) -> Bool {
+  every i in 1..runs.size {
+    runs[i].kept < open_after(runs[..i]).size or runs[i].opened.size > 0
   }
 }
 
