@@ -30,6 +30,19 @@ pub type Annotated<A: Equal + Copy + Owned> {
 // The form that push_run keeps is unique, so equal fields mean equal characters and annotations.
 Annotated is Equal
 
+// So `==` can't tell how a text was built.
+pub proof fn equal_means_same_content<A: Equal + Copy + Owned>(
+  first: Annotated<A>,
+  second: Annotated<A>,
+) {
+  claim (first == second) == (first.plain == second.plain and first.layers() == second.layers())
+
+  if first.plain == second.plain and first.layers() == second.layers() {
+    runs_agree(first, second, first.runs.size)
+    runs_agree(second, first, second.runs.size)
+  }
+}
+
 // A stretch of characters that have the same annotations, which lasts until the next run starts.
 // It has the first `kept` annotations of the run before it, and then those in `opened`. A full list
 // in each run would make deeply nested text quadratic in size.

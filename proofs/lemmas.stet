@@ -140,3 +140,58 @@ proof fn run_is_uniform<A: Equal + Copy + Owned>(
     open_at(text.runs, position) == open_after(text.runs[..index + 1])
   }
 }
+
+// Texts with the same characters and annotations have the same first `count` runs.
+proof fn runs_agree<A: Equal + Copy + Owned>(
+  first: Annotated<A>,
+  second: Annotated<A>,
+  count: Int,
+) {
+  require first.plain == second.plain, first.layers() == second.layers()
+  require 0 <= count <= first.runs.size
+  decreases count
+
+  claim count <= second.runs.size and first.runs[..count] == second.runs[..count]
+  claim open_after(first.runs[..count]) == open_after(second.runs[..count])
+
+  if count > 0 {
+    runs_agree(first, second, count - 1)
+    spec index = count - 1
+    if index > 0 {
+      run_ends_no_later(first, second, index)
+      run_ends_no_later(second, first, index)
+    }
+
+    prove index < second.runs.size and first.runs[index].start == second.runs[index].start
+    spec start = first.runs[index].start
+    run_is_uniform(first, index, start, start + 1)
+    run_is_uniform(second, index, start, start + 1)
+    prove open_after(first.runs[..count]) == open_after(second.runs[..count])
+    prove first.runs[index].kept == second.runs[index].kept
+    prove first.runs[index].opened == open_after(first.runs[..count])[first.runs[index].kept..]
+    prove second.runs[index].opened == open_after(second.runs[..count])[second.runs[index].kept..]
+    prove first.runs[index] == second.runs[index]
+  }
+}
+
+// Where `first` starts a run its annotations change, so `second` has started one by then too.
+proof fn run_ends_no_later<A: Equal + Copy + Owned>(
+  first: Annotated<A>,
+  second: Annotated<A>,
+  index: Int,
+) {
+  require first.plain == second.plain, first.layers() == second.layers()
+  require 0 < index < first.runs.size, index <= second.runs.size
+  require first.runs[index - 1].start == second.runs[index - 1].start
+
+  claim index < second.runs.size and second.runs[index].start <= first.runs[index].start
+
+  spec start = first.runs[index].start
+  run_is_uniform(first, index - 1, start - 1, start)
+  run_is_uniform(first, index, start, start + 1)
+  prove open_after(first.runs[..index]) != open_after(first.runs[..index + 1])
+  prove first.layers()[start - 1] != first.layers()[start]
+  if index == second.runs.size or second.runs[index].start > start {
+    run_is_uniform(second, index - 1, start - 1, start + 1)
+  }
+}
