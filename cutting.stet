@@ -174,6 +174,8 @@ inline fn Annotated.append_range(
   while at < end {
     decreases end - at
     invariant if is_ready { reader.can_continue(self, source.runs, at) }
+
+    // The string and the annotations of start..at have been copied.
     invariant if is_ready { @plain == old @plain + source.plain.bytes[start..at] }
     invariant if is_ready {
       @layers() == (old self).layers() + source.layers()[start..at]

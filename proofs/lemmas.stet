@@ -162,15 +162,9 @@ proof fn runs_agree<A: Equal + Copy + Owned>(
       run_ends_no_later(second, first, index)
     }
 
-    prove index < second.runs.size and first.runs[index].start == second.runs[index].start
     spec start = first.runs[index].start
     run_is_uniform(first, index, start, start + 1)
     run_is_uniform(second, index, start, start + 1)
-    prove open_after(first.runs[..count]) == open_after(second.runs[..count])
-    prove first.runs[index].kept == second.runs[index].kept
-    prove first.runs[index].opened == open_after(first.runs[..count])[first.runs[index].kept..]
-    prove second.runs[index].opened == open_after(second.runs[..count])[second.runs[index].kept..]
-    prove first.runs[index] == second.runs[index]
   }
 }
 
@@ -189,8 +183,6 @@ proof fn run_ends_no_later<A: Equal + Copy + Owned>(
   spec start = first.runs[index].start
   run_is_uniform(first, index - 1, start - 1, start)
   run_is_uniform(first, index, start, start + 1)
-  prove open_after(first.runs[..index]) != open_after(first.runs[..index + 1])
-  prove first.layers()[start - 1] != first.layers()[start]
   if index == second.runs.size or second.runs[index].start > start {
     run_is_uniform(second, index - 1, start - 1, start + 1)
   }
