@@ -91,6 +91,46 @@ test "a cell never overflows its column, and loses no more than it has to" (
   }
 }
 
+// Characters that a person sees, most of which are several Chars. None joins the one after it.
+table Glyph  | plain: Str                 | width: Int {
+  letter     | "a"                        | 1
+  wide       | "日"                       | 2
+  accented   | "e\u{301}"                 | 1
+  flag       | "🇫🇷"                       | 2
+  astronaut  | "👩\u{200d}🚀"             | 2
+  skin_tone  | "👍\u{1f3fd}"              | 2
+  heart      | "❤\u{fe0f}"                | 2
+  keycap     | "1\u{fe0f}\u{20e3}"        | 2
+  devanagari | "क\u{93f}"                 | 2
+  hangul     | "\u{1112}\u{1161}\u{11ab}" | 2
+}
+
+// Each Char has an annotation of its own, so there's a boundary inside every longer glyph.
+fn numbered(glyphs: [Glyph]) -> Annotated<Int> {
+  var text = Annotated<Int>()
+  for glyph in glyphs {
+    for char in glyph.plain.chars {
+      text.append(Annotated<Int>("{char}").annotate(text.plain.size))
+    }
+  }
+
+  text
+}
+
+test "truncating keeps just the whole characters that fit" (glyphs: List<Glyph>, columns: Columns) {
+  (text, room) = (numbered(glyphs), max(columns, 0))
+  expect text.width() == glyphs.sum(glyph => glyph.width)
+  expect text.fit(columns).width() == room
+
+  var kept = glyphs.size
+  while glyphs[..kept].sum(glyph => glyph.width) > room { kept -= 1 }
+  expect text.truncate(columns, "") == numbered(glyphs[..kept])
+
+  if kept == glyphs.size or room == 0 { return }
+  while glyphs[..kept].sum(glyph => glyph.width) > room - 1 { kept -= 1 }
+  expect text.truncate(columns).plain == numbered(glyphs[..kept]).plain + "…"
+}
+
 test "fit keeps the annotations of what it keeps, and gives its padding none" {
   text = concat([tagged("a", [:red]), tagged("日本", [:red, :bold])])
   expect markup(text.fit(3)) == "<red>a<bold>…</bold></red> "
