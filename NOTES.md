@@ -18,3 +18,4 @@
 - A negative width counts as 0, and an ellipsis that doesn't fit is left out.
 - When two annotations that are equal but not identical become one, the earlier is kept. `from_events` lets an annotation be closed by any that's equal to it.
 - An annotation that isn't equal to itself, such as a NaN, stays on its characters and renders balanced. But it's closed and reopened where a cut was rejoined, and `from_events` can't close it.
+- A `fill` that has no width, such as an accent or a line feed, is added once for each missing column, so the text gets no wider. An ellipsis that changes the character before it, such as U+FE0F, can make a truncated text too wide. Both are as in `unicode`.
