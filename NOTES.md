@@ -1,8 +1,7 @@
 # Notes
 
 ## Open questions
-- **Should two equal annotations that touch stay apart?** SPEC.md doesn't say. Here they become one, which is what heals a cut when its halves are rejoined. So two neighboring words that are both tagged `noun`, with nothing between them, render as one noun. A user who needs them apart gives each annotation an id.
-- **Can an annotation cover no text?** SPEC.md only speaks of the annotations of characters, so here it can't: it's dropped. A corpus that marks a pause or a page break needs a character to carry the mark.
+None.
 
 ## Rules that must always hold
 1. Styles never change what an edit does to my text. Editing and then stripping gives the same string as stripping and then editing, so a search matches across style boundaries.
@@ -10,9 +9,18 @@
 3. If I cut a text in two and rejoin it, every character has the same annotations in the same order.
 4. A character that an edit keeps has the annotations that it had, and is rendered inside just those.
 5. Slicing and rendering take at most linear time in the text and its annotations, however deeply they nest.
+6. Putting annotations on or taking them off never changes the string, nor any character's other annotations or their order.
+7. Putting annotations on never breaks an old one in pieces.
+8. If I list a text's annotations and put them on its stripped string, I get an equal text, provided that each annotation equals itself.
 
 ## Other rules
-- An empty search string or separator matches nowhere in `replace` and `split`, and at 0 in `find`, as with a Str.
+- Equal annotations that touch become one, in every call. That's what heals a cut when its halves are rejoined. So two neighboring words that are both tagged `noun`, with nothing between them, render as one noun, unless each tag has an id.
+- An annotation on no text is dropped, in every call. A corpus that marks a pause or a page break needs a character to carry the mark.
+- On each character, an annotation that's put on a range goes inside the old ones that reach outside that range, and outside the rest. If the caller asks for innermost, it goes inside them all. Of two new ones the wider is outside, or if their ranges are the same, the earlier.
+- Putting annotations on fails at the first entry whose range `slice` would refuse, even if it's empty. Otherwise it fails if two entries overlap and neither contains the other, and names the lower index first. Entries that only touch don't overlap.
+- Taking annotations off a range leaves them on the characters outside it. A bad range gives none.
+- Listing, putting on, taking off, finding every match and cutting many excerpts each take linear time in what they read and return, apart from sorting the ranges.
+- An empty search string or separator matches nowhere in `replace`, `split` and `find_all`, and at 0 in `find`, as with a Str.
 - `trim` removes only ASCII whitespace, and `lines` drops a leading byte order mark, as a Str's do.
 - `slice` may cut between a letter and its accent, as a Str's may. `truncate` never does.
 - A negative width counts as 0, and an ellipsis that doesn't fit is left out.
