@@ -48,6 +48,11 @@ pub proof fn equal_means_same_content<A: Equal + Copy + Owned>(
 // in each run would make deeply nested text quadratic in size.
 data Run<A: Equal + Copy + Owned> { start: Size, kept: Size, opened: List<A> }
 
+// The byte offsets from `start` up to, but not including, `end`.
+pub data Range { start: Int, end: Int }
+
+pub fn Range.new(start: Int, end: Int) -> Range { Range { start, end } }
+
 // Makes a text that has no annotations.
 pub fn Annotated.new(plain: Str = "") -> Annotated<A> {
   claim result.plain == plain and result.layers() == uniform<A>([], plain.size)

@@ -37,6 +37,19 @@ pub fn Annotated.find(self, part: Str) -> Int? {
   @plain.bytes.find_bytes(part)
 }
 
+// Returns the ranges that `replace` would replace. Matches are found from left to right, whatever
+// annotations they cross, and don't overlap. An empty `part` matches nowhere.
+pub fn Annotated.find_all(self, part: Str) -> List<Range> {
+  var matches = List<Range>(), searched = 0
+  while not part.is_empty() and @plain.bytes[searched..].find_bytes(part) is some(distance) {
+    start = searched + distance
+    searched = start + part.size
+    matches.push(Range(start, searched))
+  }
+
+  matches
+}
+
 // Splits the text at each `separator`, as Str.split_text does. Empty parts are kept, and an empty
 // separator splits nothing.
 pub fn Annotated.split(self, separator: Str) -> List<Annotated<A>> {
