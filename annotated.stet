@@ -53,6 +53,15 @@ pub data Range { start: Int, end: Int }
 
 pub fn Range.new(start: Int, end: Int) -> Range { Range { start, end } }
 
+// `slice` would refuse the range at this index of a list.
+pub data BadRange { index: Size }
+
+BadRange is Shown {
+  fn text(self) -> Text {
+    "range {@index} is backward, outside the text or inside a character"
+  }
+}
+
 // Makes a text that has no annotations.
 pub fn Annotated.new(plain: Str = "") -> Annotated<A> {
   claim result.plain == plain and result.layers() == uniform<A>([], plain.size)
@@ -175,6 +184,10 @@ fn Annotated.push_run(edit self, plain: Str, kept: Size, opened: [A]) {
   @open_at_end.truncate(run.kept)
   @open_at_end.extend(run.opened)
   @runs.push(run)
+}
+
+fn Annotated.can_slice(self, range: Range) -> Bool {
+  @plain.slice(range.start, range.end) is not none
 }
 
 fn Annotated.run_end(self, index: Size) -> Size { @runs.get(index + 1)?.start else @plain.size }

@@ -13,6 +13,25 @@ pub fn Annotated.slice(self, start: Int, end: Int) -> Annotated<A>? {
   @excerpt(edit reader, start, end)
 }
 
+// Returns what `slice` gives for each range, in the list's order, but reads the text only once. The
+// ranges may overlap, repeat and come in any order. A failure names the first one that's bad.
+pub fn Annotated.slices(self, ranges: [Range]) -> List<Annotated<A>> fails BadRange {
+  if ranges.find_where(range => not @can_slice(range)) is some(index) { fail BadRange { index } }
+
+  var excerpts = List.filled(ranges.size, Annotated<A>.new()), reader = Reader<A> {}
+  for index in ranges.sorted_indexes((first, second) => first.start < second.start) {
+    range = ranges[index]
+
+    // Copying the reader takes a step for each open annotation, and an empty excerpt has none.
+    if range.start == range.end { continue }
+    reader.seek(@runs, range.start)
+    var ahead = copy reader
+    excerpts[index] = @excerpt(edit ahead, range.start, range.end)
+  }
+
+  excerpts
+}
+
 // Cuts the text in two at a byte offset, or returns none if `slice` would refuse that offset.
 pub fn Annotated.split_at(self, position: Int) -> (Annotated<A>, Annotated<A>)? {
   claim (result is not none) == @plain.is_boundary(position)

@@ -1,8 +1,8 @@
-import annotated { Annotated, Range, concat }
+import annotated { Annotated, BadRange, Range, concat }
 import ./model {
-  Cell, Pattern, expect_cells, markup, offset_of, split_cells, string_of, tagged, text_of,
+  Cell, Pattern, Stretch, expect_cells, markup, offset_of, split_cells, string_of, tagged, text_of,
 }
-import ./samples { log_line, parsed }
+import ./samples { log_line, parsed, sentence }
 
 test "a cut inside several annotations closes and reopens them all" {
   text = concat([tagged("ab", [:red]), tagged("cdef", [:red, :link, :bold])])
@@ -28,6 +28,33 @@ test "slice refuses the ranges that a string refuses" {
   end = each(Int.min_value(), -1, 0, 1, 3, 4, 5, 6, Int.max_value())
   expect text.slice(start, end)?.plain == text.plain.slice(start, end)
   expect (text.split_at(end) is not none) == text.plain.is_boundary(end)
+}
+
+test "slices gives the excerpts in the list's order" {
+  expect sentence().slices([Range(10, 14), Range(1, 7), Range(0, 3), Range(3, 3)]) == [
+    parsed("<S><V>shut</V></S>"),
+    parsed("<S><D>he</D> <N>caf</N></S>"),
+    parsed("<S><D>the</D></S>"),
+    parsed(""),
+  ]
+
+  expect sentence().slices([]).is_empty()
+}
+
+test "slices names the first bad range" {
+  bad = each(Range(0, 15), Range(4, 8), Range(8, 8), Range(9, 4), Range(Int.min_value(), 3))
+  expect sentence().slices([Range(0, 3), bad]) fails BadRange { index: 1 }
+  expect sentence().slices([Range(0, 3), bad, Range(-1, 0)]) fails BadRange { index: 1 }
+}
+
+test "slices gives what slice does, for ranges that overlap, repeat and are out of order" (
+  cells: List<Cell>,
+  stretches: List<Stretch>,
+) {
+  text = text_of(cells)
+  ranges = (stretches + stretches).map(stretch => stretch.range_in(cells))
+  expect text.slices(ranges)
+    == ranges.map(range => text.slice(range.start, range.end) else panic("the range is valid"))
 }
 
 test "cutting anywhere and rejoining gives the same text" (cells: List<Cell>) {

@@ -1,5 +1,5 @@
 // A slow, obvious model of annotated text: a list of characters, each with all of its annotations.
-import annotated { Annotated, Event }
+import annotated { Annotated, Event, Range }
 
 // There are few tags and few characters, so that generated neighbors and searches often match.
 pub type Tag = bold | red | link
@@ -26,6 +26,20 @@ pub fn plain_of(cells: [Cell]) -> Text { string_of(cells.map(cell => cell.symbol
 
 // The byte offset at which the cell at `index` starts.
 pub fn offset_of(cells: [Cell], index: Int) -> Int { plain_of(cells[..index]).size }
+
+// Two places in a text. They wrap around its length, so that any generated pair is a valid range.
+pub data Stretch { one: u8, other: u8 }
+
+// The index of the first cell in the stretch, and of the one after its last.
+pub fn Stretch.indexes(self, count: Int) -> (Int, Int) {
+  (one, other) = (Int(@one) % (count + 1), Int(@other) % (count + 1))
+  (min(one, other), max(one, other))
+}
+
+pub fn Stretch.range_in(self, cells: [Cell]) -> Range {
+  (start, end) = @indexes(cells.size)
+  Range(offset_of(cells, start), offset_of(cells, end))
+}
 
 // The cells, with `outer` around their own tags.
 pub fn inside(outer: [Tag], cells: [Cell]) -> List<Cell> {
