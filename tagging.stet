@@ -6,6 +6,21 @@ part of annotated
 // number of annotations around it.
 pub data Span<A: Equal + Copy + Owned> { annotation: A, range: Range, depth: Size }
 
+// An annotation to put on a range.
+pub data Entry<A: Equal + Copy + Owned> { annotation: A, range: Range }
+
+// Returns the entry that would put this annotation back.
+pub fn Span.entry(self) -> Entry<A> { Entry { annotation: @annotation, range: @range } }
+
+// The entries at these indexes overlap, and neither contains the other. The lower index is first.
+pub data Overlap { first: Size, second: Size }
+
+Overlap is Shown {
+  fn text(self) -> Text {
+    "ranges {@first} and {@second} overlap, and neither contains the other"
+  }
+}
+
 // Returns the text's annotations, in the order that they open.
 pub fn Annotated.spans(self) -> List<Span<A>> {
   // `open` holds indexes in `spans`. A span lasts to the end of the text until a run closes it.
@@ -22,4 +37,140 @@ pub fn Annotated.spans(self) -> List<Span<A>> {
   }
 
   spans
+}
+
+// Returns a copy that has each entry's annotation on its range. The entries may come in any order,
+// and may nest: the wider is outside, or if their ranges are the same, the earlier.
+//
+// A new annotation goes inside the old ones that reach outside its range, and outside the rest.
+// With `innermost`, it goes inside them all. Either way it's broken in pieces where an old one
+// would be.
+pub fn Annotated.annotate_ranges(self, entries: [Entry<A>], innermost: Bool = false) -> Annotated<A>
+    fails BadRange | Overlap {
+  if entries.find_where(entry => not @can_slice(entry.range)) is some(index) {
+    fail BadRange { index }
+  }
+
+  order = opening_order(entries)
+  if find_overlap(entries, order) is some(overlap) { fail overlap }
+  existing = @spans().map(span => span.entry())
+  interleave_text(@plain, existing, order.map(index => entries[index]), innermost)
+}
+
+// Returns the entries' indexes in the order that they open. The sort keeps ties in the list's
+// order.
+fn opening_order<A: Equal + Copy + Owned>(entries: [Entry<A>]) -> List<Int> {
+  entries.sorted_indexes((first, second) => first.range.opens_before(second.range))
+}
+
+fn Range.opens_before(self, other: Range) -> Bool {
+  @start < other.start or (@start == other.start and @end > other.end)
+}
+
+fn find_overlap<A: Equal + Copy + Owned>(entries: [Entry<A>], order: [Int]) -> Overlap? {
+  var open = List<Int>()
+  for index in order {
+    range = entries[index].range
+    while open.last() is some(last) and entries[last].range.end <= range.start { _ = open.pop() }
+    if open.last() is some(outer) and entries[outer].range.end < range.end {
+      return Overlap { first: min(outer, index), second: max(outer, index) }
+    }
+
+    open.push(index)
+  }
+
+  none
+}
+
+// Builds a text from two lists of entries. Each of them nests, and is in the order that it opens.
+fn interleave_text<A: Equal + Copy + Owned>(
+  plain: Str,
+  existing: [Entry<A>],
+  added: [Entry<A>],
+  innermost: Bool,
+) -> Annotated<A> {
+  var text = Annotated<A>.new(), olds = Sweep<A> {}, news = Sweep<A> {}, at = 0
+  while at < plain.size {
+    // An old annotation stays open until it ends. A new one also closes when it's inside an old one
+    // that ends here, or has to go inside one that starts here.
+    (old_kept, new_lasting) = (olds.count_lasting(at), news.count_lasting(at))
+    new_unbroken =
+      count_outside(news.open[..new_lasting], olds.open.get(old_kept)?.range, innermost)
+    olds.advance(existing, old_kept, at)
+    news.advance(added, new_lasting, at)
+    new_kept = count_outside(news.open[..new_unbroken], olds.open.get(old_kept)?.range, innermost)
+
+    stop = min(olds.next_change(existing, plain.size), news.next_change(added, plain.size))
+    opened = interleave(olds.open[old_kept..], news.open[new_kept..], innermost)
+    text.push_run(plain[at..stop], old_kept + new_kept, opened)
+    at = stop
+  }
+
+  text
+}
+
+// Whether a new annotation goes inside an old one, on a character that they both cover.
+fn goes_inside(added: Range, existing: Range, innermost: Bool) -> Bool {
+  innermost or existing.start < added.start or existing.end > added.end
+}
+
+// Returns how many of these nested new annotations go outside an old one, or all if there's none.
+// It counts from the innermost, so that it only visits those that will have to be opened again.
+fn count_outside<A: Equal + Copy + Owned>(
+  news: [Entry<A>],
+  existing: Range?,
+  innermost: Bool,
+) -> Size {
+  range = existing else return news.size
+  var count = news.size
+  while count > 0 and goes_inside(news[count - 1].range, range, innermost) { count -= 1 }
+  count
+}
+
+// Merges the old and new annotations of one character, outermost first.
+fn interleave<A: Equal + Copy + Owned>(
+  olds: [Entry<A>],
+  news: [Entry<A>],
+  innermost: Bool,
+) -> List<A> {
+  var merged = List<A>(), placed = 0
+  for existing in olds {
+    while placed < news.size and not goes_inside(news[placed].range, existing.range, innermost) {
+      merged.push(news[placed].annotation)
+      placed += 1
+    }
+
+    merged.push(existing.annotation)
+  }
+
+  for added in news[placed..] { merged.push(added.annotation) }
+  merged
+}
+
+// A place in a list of entries that nest, and are in the order that they open.
+type Sweep<A: Equal + Copy + Owned> {
+  next: Size = 0,
+  // The entries that cover that place, outermost first.
+  open: List<Entry<A>> = [],
+}
+
+// Returns how many of the open entries carry on past `position`.
+fn Sweep.count_lasting(self, position: Int) -> Size {
+  var count = @open.size
+  while count > 0 and @open[count - 1].range.end <= position { count -= 1 }
+  count
+}
+
+// Moves to `position`, where the first `lasting` of the open entries carry on.
+fn Sweep.advance(edit self, entries: [Entry<A>], lasting: Size, position: Int) {
+  @open.truncate(lasting)
+  while @next < entries.size and entries[@next].range.start <= position {
+    if position < entries[@next].range.end { @open.push(entries[@next]) }
+    @next += 1
+  }
+}
+
+// Returns the next offset at which an entry opens or closes, in a text of this size.
+fn Sweep.next_change(self, entries: [Entry<A>], size: Size) -> Int {
+  min(entries.get(@next)?.range.start else size, @open.last()?.range.end else size)
 }
