@@ -57,6 +57,58 @@ pub fn Annotated.annotate_ranges(self, entries: [Entry<A>], innermost: Bool = fa
   interleave_text(@plain, existing, order.map(index => entries[index]), innermost)
 }
 
+// Returns a copy in which each character in `range`, or in the whole text if that's left out, has
+// lost the annotations that `is_picked` picks. It returns none if `slice` would refuse the range.
+pub fn Annotated.unannotate(
+  self,
+  is_picked: pure fn(A) -> Bool,
+  range: Range? = none,
+) -> Annotated<A>? {
+  within = range else Range(0, @plain.size)
+  if not @can_slice(within) { return none }
+  if within.start == within.end { return self }
+
+  var reader = Reader<A> {}
+  var edited = @excerpt(edit reader, 0, within.start)
+  edited.append_unpicked(self, edit reader, within.start, within.end, is_picked)
+  edited.append_range(self, edit reader, within.end, @plain.size)
+  edited
+}
+
+// Appends start..end of `source`, without the picked annotations. The reader mustn't have passed
+// `start`.
+inline fn Annotated.append_unpicked(
+  edit self,
+  source: Annotated<A>,
+  edit reader: Reader<A>,
+  start: Int,
+  end: Int,
+  is_picked: pure fn(A) -> Bool,
+) {
+  // Across each end of the range, only the annotations outside the first picked one stay open.
+  reader.written = reader.open[..reader.written].find_where(is_picked) else reader.written
+
+  // Of the reader's first n annotations, left[n] aren't picked.
+  var left = List.filled_by(reader.written + 1, count => count), at = start
+  while at < end {
+    reader.seek(source.runs, at)
+    left.truncate(reader.written + 1)
+    kept = left[reader.written]
+    var opened = List<A>()
+    for annotation in reader.open[reader.written..] {
+      if not is_picked(annotation) { opened.push(annotation) }
+      left.push(kept + opened.size)
+    }
+
+    stop = min(end, source.run_end(reader.next_run - 1))
+    @push_run(source.plain[at..stop], kept, opened)
+    reader.written = reader.open.size
+    at = stop
+  }
+
+  reader.written = reader.open[..reader.written].find_where(is_picked) else reader.written
+}
+
 // Returns the entries' indexes in the order that they open. The sort keeps ties in the list's
 // order.
 fn opening_order<A: Equal + Copy + Owned>(entries: [Entry<A>]) -> List<Int> {
