@@ -244,10 +244,11 @@ spec fn is_cover<A: Equal + Copy + Owned>(runs: [Run<A>], size: Int) -> Bool {
     and every i, run in runs { run.kept <= open_after(runs[..i]).size }
 }
 
-// Whether no run closes an annotation only to open an equal one in its place.
+// Whether no run closes an annotation only to open an equal one in its place. The two sides are
+// equal, unless a run keeps an annotation that isn't equal to itself.
 spec fn keeps_all_it_can<A: Equal + Copy + Owned>(runs: [Run<A>]) -> Bool {
   every i, run in runs {
-    run.kept == common_depth(open_after(runs[..i]), open_after(runs[..i + 1]))
+    run.kept >= common_depth(open_after(runs[..i]), open_after(runs[..i + 1]))
   }
 }
 
