@@ -13,7 +13,7 @@ stet add "$package" local/annotated
 
 # A release only looks at the code that it builds, so this makes every call.
 cat > src/main.stet <<'END'
-import local/annotated { Annotated, concat, join }
+import local/annotated { Annotated, Entry, Range, concat, join }
 
 type Element { name: Text }
 
@@ -55,6 +55,11 @@ fn main() {
   print([by.pad_start(2), by.pad_end(2), by.center(3), text.truncate(3), by.fit(2)])
   rebuilt = Annotated<Element>.from_events(text.render())
   Console.print("{rebuilt == text} {text.width()} {text.annotations_at(at)?.size else 0}")
+
+  upper = Element { name: "EM" }
+  hits = text.find_all("bc").map(range => Entry { annotation: Element { name: "u" }, range })
+  bare = text.unannotate(tag => tag == upper, Range(1, 2)) else panic("the range is valid")
+  print([text.annotate_ranges(hits), bare] + text.slices(text.spans().map(span => span.range)))
 }
 END
 
@@ -65,6 +70,7 @@ cat > expected <<'END'
 <em> a<i>x</i></em>c |<em><i>x</i>ab</em>c<i>x</i>|<em> a</em><i>x</i> |
  <i>x</i>|<i>x</i> | <i>x</i> |<em> a</em>…|<i>x</i> |
 true 5 1
+<em> a<u>b</u></em><u>c</u> |<em> </em>a<em>b</em>c |<em> ab</em>|
 END
 
 stet release -o "$work/out/user"

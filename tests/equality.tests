@@ -1,6 +1,6 @@
 // Annotations that have their own `equals`. The proofs don't cover those, so each call is tried.
-import annotated { Annotated, Event, concat, join }
-import ./model { Pattern, Symbol, Tag, string_of }
+import annotated { Annotated, Entry, Event, Overlap, Range, concat, join }
+import ./model { Pattern, Stretch, Symbol, Tag, string_of }
 
 type Id = Int where 0 <= it <= 2
 
@@ -74,6 +74,36 @@ test "each edit treats equal annotations as it does identical ones" (
   marked = every_edit(with_marks(letters), with_marks(other), string_of(part))
   tagged = every_edit(with_tags(letters), with_tags(other), string_of(part))
   expect marked.map(text => markup_by(text, mark => mark.tag.name))
+    == tagged.map(text => markup_by(text, tag => tag.name))
+}
+
+// The results of the calls that take ranges, with the matches of `part` and the text's own spans.
+fn every_range_edit<A: Equal + Copy + Owned>(
+  text: Annotated<A>,
+  annotation: A,
+  part: Str,
+) -> List<Annotated<A>> {
+  own = text.spans().map(span => span.entry())
+  ranges = text.find_all(part) + own.map(entry => entry.range)
+  var results = text.slices(ranges)
+  for innermost in [false, true] {
+    results.push(text.annotate_ranges(own, innermost))
+    for range in ranges {
+      results.push(text.annotate_ranges([Entry { annotation, range }], innermost))
+    }
+  }
+
+  results + ranges.filter_map(range => text.unannotate(other => other == annotation, range))
+}
+
+test "each call that takes ranges treats equal annotations as it does identical ones" (
+  letters: Letters,
+  mark: Mark,
+  part: Pattern,
+) {
+  marked = every_range_edit(with_marks(letters), mark, string_of(part))
+  tagged = every_range_edit(with_tags(letters), mark.tag, string_of(part))
+  expect marked.map(text => markup_by(text, kept => kept.tag.name))
     == tagged.map(text => markup_by(text, tag => tag.name))
 }
 
@@ -164,6 +194,28 @@ test "a replacement goes inside the very annotations of what it replaces" (
   }
 }
 
+test "the calls that take ranges keep each character's very annotations" (drawn: Letters, id: Id) {
+  (text, letters) = (with_marks(drawn), merged(drawn))
+  entries = text.spans().map(span => span.entry())
+  expect_letters(Annotated<Mark>(text.plain).annotate_ranges(entries), letters)
+
+  for index in 0..=letters.size {
+    range = Range(offset_of(letters, index), text.plain.size)
+    expect_letters(text.slices([Range(0, text.plain.size), range])[1], letters[index..])
+
+    added = Mark { tag: :red, id }
+    inside = letters.map(letter => Letter { ..letter, marks: letter.marks + [added] })
+    annotated = text.annotate_ranges([Entry { annotation: added, range }], innermost: true)
+    expect_letters(annotated, letters[..index] + inside[index..])
+
+    // The test can tell apart marks that are equal.
+    left =
+      letters.map(letter => Letter { ..letter, marks: letter.marks.filter(mark => mark.id != id) })
+    edited = text.unannotate(mark => mark.id == id, range) else panic("the range is valid")
+    expect_letters(edited, letters[..index] + left[index..])
+  }
+}
+
 const red_0 = Mark { tag: :red, id: 0 }
 const red_1 = Mark { tag: :red, id: 1 }
 const bold_0 = Mark { tag: :bold, id: 0 }
@@ -203,4 +255,34 @@ test "an annotation that isn't even equal to itself stays on its characters" {
   expect markup_by(text.replace("b", Annotated<F64>("-")), number => "{number}")
     == "<1><NaN><2>[a-c]</2></NaN></1>"
   expect Annotated<F64>.from_events(text.render()) fails :unexpected_close(5)
+}
+
+test "tagging a range doesn't break an annotation that isn't equal to itself" {
+  text = wrapped("abc", [0.0 / 0.0, 2.0])
+  annotated =
+    text.annotate_ranges([Entry { annotation: 1.0, range: Range(1, 2) }], each(false, true))
+  expect markup_by(annotated, number => "{number}") == "<NaN><2>[a]<1>[b]</1>[c]</2></NaN>"
+
+  edited = text.unannotate(number => number == 2.0, Range(1, 2)) else panic("the range is valid")
+  expect markup_by(edited, number => "{number}") == "<NaN><2>[a]</2>[b]<2>[c]</2></NaN>"
+}
+
+// Equal annotations that touch become one, which would hide a needless break from the other tests.
+test "annotate_ranges breaks no old annotation, even if none is equal to itself" (
+  letters: Letters,
+  drawn: List<Stretch>,
+  innermost: Bool,
+) {
+  plain = with_tags(letters).plain
+  existing =
+    with_tags(letters).spans().map(span => Entry { annotation: 0.0 / 0.0, range: span.range })
+  text = Annotated<F64>(plain).annotate_ranges(existing)
+  entries = drawn.first_items(3).map(stretch => {
+    (start, end) = stretch.indexes(letters.size)
+    Entry { annotation: 1.0, range: Range(offset_of(letters, start), offset_of(letters, end)) }
+  })
+
+  annotated = text.annotate_ranges(entries, innermost) catch Overlap(_) { return }
+  expect annotated.spans().filter(span => span.annotation.is_nan()).map(span => span.range)
+    == existing.map(entry => entry.range)
 }
