@@ -1,6 +1,6 @@
 // Runs each call on texts so large that quadratic work would take minutes or hours, and checks its
 // answer. growth.py counts the work of the same calls.
-import annotated { Annotated, Event, concat, join }
+import annotated { Annotated, Entry, Event, Overlap, Range, concat, join }
 
 const full_size = 500_000
 
@@ -48,6 +48,12 @@ fn plain(string: Str) -> Annotated<Int> { Annotated<Int>(string) }
 
 fn depth_at(text: Annotated<Int>, position: Int) -> Int? { text.annotations_at(position)?.size }
 
+fn entries_of(text: Annotated<Int>) -> List<Entry<Int>> { text.spans().map(span => span.entry()) }
+
+fn marks_on(ranges: [Range]) -> List<Entry<Int>> {
+  ranges.map(range => Entry { annotation: -1, range })
+}
+
 type Call =
   | deep_render
   | deep_from_events
@@ -74,6 +80,17 @@ type Call =
   | deep_pad_start
   | deep_pad_end
   | deep_center
+  | deep_spans
+  | deep_find_all
+  | deep_slices
+  | deep_annotate_plain
+  | deep_annotate_each_level
+  | deep_annotate_matches
+  | deep_annotate_straddling
+  | deep_annotate_innermost
+  | deep_annotate_overlap
+  | deep_unannotate
+  | deep_unannotate_range
   | wide_join
   | wide_render
   | wide_from_events
@@ -85,6 +102,10 @@ type Call =
   | wide_replace_first
   | wide_replace_range
   | wide_fit
+  | wide_slices
+  | wide_annotate_words
+  | wide_annotate_deeply
+  | wide_unannotate
 
 // Makes the call, and returns whether its answer was right.
 fn Samples.check(self, call: Call) -> Bool {
@@ -137,6 +158,44 @@ fn Samples.check(self, call: Call) -> Bool {
     :deep_pad_end => @deep.pad_end(4 * size).width() == 4 * size
     :deep_center => @deep.center(4 * size).width() == 4 * size
 
+    :deep_spans => @deep.spans().last()?.range == Range(middle - 2, middle + 1)
+    :deep_find_all => @deep.find_all("ba").size == size - 1
+
+    // All but one of these are empty, deep as they are.
+    :deep_slices => {
+      ranges = List.filled_by(size, index => Range(index, index)) + [Range(middle, middle + 1)]
+      depth_at(@deep.slices(ranges)[size], 0) == size
+    }
+    :deep_annotate_plain => plain(@deep.plain).annotate_ranges(entries_of(@deep)) == @deep
+    :deep_annotate_each_level =>
+      depth_at(@deep.annotate_ranges(entries_of(@deep)), middle) == 2 * size
+    :deep_annotate_matches => {
+      @deep.annotate_ranges(marks_on(@deep.find_all("a"))).spans().size == 2 * size
+    }
+    :deep_annotate_straddling => {
+      @deep.annotate_ranges(marks_on([Range(0, middle)])).spans().size == 2 * size
+    }
+    :deep_annotate_innermost => {
+      whole = marks_on([Range(0, 3 * size)])
+      @deep.annotate_ranges(whole, innermost: true).spans().size == 3 * size - 1
+    }
+
+    // The result would be quadratic in size, but for an overlap at the very end.
+    :deep_annotate_overlap => {
+      crossed = marks_on([Range(3 * size - 3, 3 * size - 1), Range(3 * size - 2, 3 * size)])
+      entries = marks_on(List.filled(size, Range(0, 3 * size))) + crossed
+      _ = @deep.annotate_ranges(entries, innermost: true) catch Overlap(overlap) {
+        return overlap == Overlap { first: size, second: size + 1 }
+      }
+
+      false
+    }
+    :deep_unannotate => @deep.unannotate(level => level % 2 == 0)?.spans().size == size / 2
+    :deep_unannotate_range => {
+      edited = @deep.unannotate(level => level == 0, Range(middle, middle + 1))
+      edited?.spans().size == 3 * size - 2
+    }
+
     :wide_join => join(@words, plain("\n")).plain.size == 5 * size - 1
     :wide_render => @wide.render().size == 4 * size - 1
     :wide_from_events => Annotated<Int>.from_events(@wide.render()) == @wide
@@ -148,6 +207,15 @@ fn Samples.check(self, call: Call) -> Bool {
     :wide_replace_first => @wide.replace_first("\n", @wide).render().size == 8 * size - 6
     :wide_replace_range => @wide.replace_range(0, 5 * size - 5, plain("")) == @words.last()
     :wide_fit => @wide.fit(middle).width() == middle
+    :wide_slices => @wide.slices(@wide.find_all("word").reversed()) == @words.reversed()
+    :wide_annotate_words => {
+      @wide.annotate_ranges(marks_on(@wide.find_all("d\nw"))).spans().size == 4 * size - 3
+    }
+    :wide_annotate_deeply => {
+      entries = marks_on(List.filled(size, Range(0, @wide.plain.size)))
+      @wide.annotate_ranges(entries).spans().size == 2 * size
+    }
+    :wide_unannotate => @wide.unannotate(_ => true) == plain(@wide.plain)
   }
 }
 
