@@ -1,7 +1,7 @@
 # Notes
 
 ## Open questions
-None.
+- **Does a new annotation count once for each piece, in the time that putting it on may take?** The ticket asks for time that's linear in what the call reads and returns. Here it's linear in the pieces that the new annotations are broken into, before equal ones that touch become one. The two differ much only if many nested entries are broken by old annotations that they're equal to. So 20,000 copies of one tag, all put innermost on a text that has the same tag in 20,000 places, take over a second, and that grows with the square. Avoiding it would take an index of the repeats among the nested entries.
 
 ## Rules that must always hold
 1. Styles never change what an edit does to my text. Editing and then stripping gives the same string as stripping and then editing, so a search matches across style boundaries.

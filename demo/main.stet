@@ -1,10 +1,11 @@
-// Two uses of the package: a coloured table for a terminal, and excerpts from a tagged sentence.
-import annotated { Annotated, join }
+// Two uses of the package: coloured output for a terminal, and excerpts from a tagged sentence.
+import annotated { Annotated, Entry, Range, join }
 
 table Style | code: Int {
   bold      | 1
   red       | 31
   green     | 32
+  yellow    | 33
 }
 
 // A terminal can't end one style of several, so each close resets them all and restores the rest.
@@ -52,6 +53,16 @@ fn print_table() {
   }
 }
 
+// The hits go innermost, so that their colour wins.
+fn highlight(text: Annotated<Style>, wanted: Str) -> Annotated<Style> {
+  hits = text.find_all(wanted).map(range => Entry<Style> { annotation: :yellow, range })
+  text.annotate_ranges(hits, innermost: true)
+}
+
+fn print_hits() {
+  for row in highlight(read_report(), "ed").lines() { Console.print(to_ansi(row)) }
+}
+
 fn phrase(tag: Text, words: [Annotated<Text>]) -> Annotated<Text> {
   join(words, Annotated<Text>(" ")).annotate(tag)
 }
@@ -84,7 +95,26 @@ fn print_excerpts() {
   Console.print(to_brackets(sentence.replace("the heron", word("Pron", "it"))))
 }
 
+fn phrases_tagged(text: Annotated<Text>, tag: Str) -> List<Annotated<Text>> {
+  text.slices(text.spans().filter(span => span.annotation == tag).map(span => span.range))
+}
+
+fn print_phrases() {
+  // A tagger gives its ranges in any order.
+  tagged = Annotated<Text>("the heron eats a fish").annotate_ranges([
+    Entry<Text> { annotation: "NP", range: Range(15, 21) },
+    Entry<Text> { annotation: "VP", range: Range(10, 21) },
+    Entry<Text> { annotation: "NP", range: Range(0, 9) },
+  ])
+
+  for excerpt in phrases_tagged(tagged, "NP") { Console.print(to_brackets(excerpt)) }
+  flat = tagged.unannotate(tag => tag == "VP") else panic("the whole text is a valid range")
+  Console.print(to_brackets(flat))
+}
+
 fn main() {
   print_table()
+  print_hits()
   print_excerpts()
+  print_phrases()
 }
