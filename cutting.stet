@@ -16,10 +16,26 @@ pub fn Annotated.slice(self, start: Int, end: Int) -> Annotated<A>? {
 // Returns what `slice` gives for each range, in the list's order, but reads the text only once. The
 // ranges may overlap, repeat and come in any order. A failure names the first one that's bad.
 pub fn Annotated.slices(self, ranges: [Range]) -> List<Annotated<A>> fails BadRange {
+  claim succeeds == every range in ranges { @is_range(range.start, range.end) }
+  claim if fails BadRange { index } { @is_first_bad(ranges, index) }
+  claim if succeeds {
+    result.size == ranges.size
+      and every i, range in ranges { result[i].is_range_of(self, range.start, range.end) }
+  }
+
   if ranges.find_where(range => not @can_slice(range)) is some(index) { fail BadRange { index } }
 
   var excerpts = List.filled(ranges.size, Annotated<A>.new()), reader = Reader<A> {}
-  for index in ranges.sorted_indexes((first, second) => first.start < second.start) {
+  order = ranges.sorted_indexes((first, second) => first.start < second.start)
+  for done, index in order {
+    invariant excerpts.size == ranges.size
+    invariant every i in order[done..] { reader.can_reach(@runs, ranges[i].start) }
+    invariant every i, range in ranges {
+      if range.start == range.end or order[..done].has(i) {
+        excerpts[i].is_range_of(self, range.start, range.end)
+      }
+    }
+
     range = ranges[index]
 
     // Copying the reader takes a step for each open annotation, and an empty excerpt has none.
@@ -59,8 +75,15 @@ pub fn Annotated.find(self, part: Str) -> Int? {
 // Returns the ranges that `replace` would replace. Matches are found from left to right, whatever
 // annotations they cross, and don't overlap. An empty `part` matches nowhere.
 pub fn Annotated.find_all(self, part: Str) -> List<Range> {
+  claim result == matches_from(@plain, part, 0)
+  claim every range in result { @plain.slice(range.start, range.end) == part }
+
   var matches = List<Range>(), searched = 0
   while not part.is_empty() and @plain.bytes[searched..].find_bytes(part) is some(distance) {
+    invariant @plain.is_boundary(searched)
+    invariant matches + matches_from(@plain, part, searched) == matches_from(@plain, part, 0)
+    invariant every range in matches { @plain.slice(range.start, range.end) == part }
+
     start = searched + distance
     searched = start + part.size
     matches.push(Range(start, searched))

@@ -72,6 +72,24 @@ pub spec fn replaced_layers<A: Equal + Copy + Owned>(
     + replaced_layers(plain[end..], layers[end..], part, by)
 }
 
+// The matches that a search from `position` finds, if it goes on from the end of each.
+pub spec fn matches_from(plain: Str, part: [u8], position: Int) -> [Range] {
+  require 0 <= position <= plain.size
+  decreases plain.size - position
+
+  distance = plain.bytes[position..].find_bytes(part) else return []
+  if part.size == 0 { return [] }
+  start = position + distance
+  [Range { start, end: start + part.size }] + matches_from(plain, part, start + part.size)
+}
+
+// Whether `slice` refuses the range at `index`, and none before it.
+pub spec fn Annotated.is_first_bad(self, ranges: [Range], index: Int) -> Bool {
+  0 <= index < ranges.size
+    and not @is_range(ranges[index].start, ranges[index].end)
+    and every i in 0..index { @is_range(ranges[i].start, ranges[i].end) }
+}
+
 // The annotations that enclose a range, or if it's empty, the bytes on both sides of it.
 pub spec fn enclosing<A: Equal + Copy + Owned>(layers: [[A]], start: Int, end: Int) -> [A] {
   require 0 <= start <= end <= layers.size
@@ -259,7 +277,8 @@ spec fn each_run_differs<A: Equal + Copy + Owned>(runs: [Run<A>]) -> Bool {
   }
 }
 
-spec fn Annotated.is_range(self, start: Int, end: Int) -> Bool {
+// Whether `slice` accepts start..end.
+pub spec fn Annotated.is_range(self, start: Int, end: Int) -> Bool {
   start <= end and @plain.is_boundary(start) and @plain.is_boundary(end)
 }
 

@@ -1,5 +1,5 @@
 // Laws about several calls. Users can't import this file, which is only here for its proofs.
-import ./annotated { Annotated, Event, concat, join }
+import ./annotated { Annotated, Event, Range, concat, join, matches_from }
 
 // Cutting a text in two and rejoining it leaves every character with the same annotations in the
 // same order.
@@ -11,6 +11,31 @@ pub fn cut_and_rejoin(text: Annotated<Text>, position: Int) -> Annotated<Text>? 
 
   (before, after) = try text.split_at(position)
   concat([before, after])
+}
+
+// Putting `by` in each range that `find_all` gives is what `replace` does.
+pub proof fn matches_are_replaced(text: Annotated<Text>, part: Str, by: Annotated<Text>) {
+  claim text.replace(part, by).plain == spliced(text.plain, text.find_all(part), by.plain, 0)
+
+  matches_are_replaced_from(text.plain, part, by.plain, 0)
+}
+
+// The string from `position` on, with `by` in place of each of these ranges.
+spec fn spliced(plain: [u8], ranges: [Range], by: [u8], position: Int) -> [u8] {
+  first = ranges.first() else return plain.slice(position, plain.size) else []
+  (plain.slice(position, first.start) else []) + by + spliced(plain, ranges[1..], by, first.end)
+}
+
+proof fn matches_are_replaced_from(plain: Str, part: [u8], by: [u8], position: Int) {
+  require 0 <= position <= plain.size
+  decreases plain.size - position
+
+  claim plain.bytes[position..].replace(part, by)
+    == spliced(plain, matches_from(plain, part, position), by, position)
+
+  if part.size > 0 and plain.bytes[position..].find_bytes(part) is some(distance) {
+    matches_are_replaced_from(plain, part, by, position + distance + part.size)
+  }
 }
 
 // No offset, width, search or list of events makes an edit panic or hang. The helpers that rely on
@@ -28,6 +53,7 @@ pub fn make_each_edit(
   end: Int,
   fill: Char,
   events: [Event<Text>],
+  ranges: [Range],
 ) {
   claim never panics
   claim terminates
@@ -44,5 +70,7 @@ pub fn make_each_edit(
   _ = (text.replace_range(start, end, other), text.render())
   _ = (text.pad_start(start, fill), text.pad_end(start, fill), text.center(start, fill))
   _ = (text.truncate(start, part), text.fit(start, part), text.width(), text.find(part))
-  _ = Annotated<Text>.from_events(events) catch _ { return }
+  _ = text.find_all(part)
+  _ = Annotated<Text>.from_events(events) catch _ {}
+  _ = text.slices(ranges) catch _ {}
 }
