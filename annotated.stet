@@ -11,7 +11,7 @@ pub module
 
 import unicode
 
-part cutting, events, layout, meaning, replacing, tagging, proofs/lemmas
+part cutting, events, layout, meaning, replacing, tagging, proofs/lemmas, proofs/tagging_lemmas
 
 // An annotation can be of any type that has `==`. It's copied when a cut falls inside it.
 pub type Annotated<A: Equal + Copy + Owned> {

@@ -163,6 +163,26 @@ pub spec fn nested<A: Equal + Copy + Owned>(outer: [A], layers: [[A]]) -> [[A]] 
   nested(outer, layers[..layers.size - 1]) + [outer + last]
 }
 
+// The annotations that aren't picked, in the order that they had.
+pub spec fn unpicked<A: Equal + Copy + Owned>(
+  annotations: [A],
+  is_picked: pure fn(A) -> Bool,
+) -> [A] {
+  annotations.filter(annotation => not is_picked(annotation))
+}
+
+// The layers, each without its picked annotations.
+pub spec fn unpicked_layers<A: Equal + Copy + Owned>(
+  layers: [[A]],
+  is_picked: pure fn(A) -> Bool,
+) -> [[A]] {
+  claim result.size == layers.size
+  claim every i in 0..layers.size { result[i] == unpicked(layers[i], is_picked) }
+
+  last = layers.last() else return []
+  unpicked_layers(layers[..layers.size - 1], is_picked) + [unpicked(last, is_picked)]
+}
+
 // The strings of the parts, with `separator` between each one and the next.
 pub spec fn joined_plain<A: Equal + Copy + Owned>(parts: [Annotated<A>], separator: [u8]) -> [u8] {
   last = parts.last() else return []
