@@ -23,17 +23,47 @@ Overlap is Shown {
 
 // Returns the text's annotations, in the order that they open.
 pub fn Annotated.spans(self) -> List<Span<A>> {
+  claim every position, layer in @layers() { annotations_over(result, position) == layer }
+  claim spans_nest(result) and have_their_depths(result)
+  claim every span in result { @is_range(span.range.start, span.range.end) and @opens(span) }
+
   // `open` holds indexes in `spans`. A span lasts to the end of the text until a run closes it.
   var spans = List<Span<A>>(), open = List<Size>()
-  for run in @runs {
-    while open.size > run.kept and open.pop() is some(closed) {
-      spans[closed].range.end = run.start
+  for index, run in @runs {
+    spec done = if index < @runs.size { @runs[index].start } else { @plain.size }
+
+    invariant @is_listed(spans, open, done)
+    invariant every span in spans { span.range.start < done }
+    invariant if index < @runs.size {
+      annotations_over(spans, done) == open_after(@runs[..index])
+        and open.size == open_after(@runs[..index]).size
     }
 
-    for annotation in run.opened {
+    while open.size > run.kept and open.pop() is some(closed) {
+      invariant @is_listed(spans, open, run.start)
+      invariant every span in spans { span.range.start < run.start }
+      invariant run.kept <= open.size <= open_after(@runs[..index]).size
+      invariant annotations_over(spans, run.start) == open_after(@runs[..index])[..open.size]
+
+      spec before = spans
+      spans[closed].range.end = run.start
+      proof closing_keeps_listed(self, before, spans, open, closed, run.start)
+    }
+
+    for count, annotation in run.opened {
+      invariant @is_listed(spans, open, run.start) and open.size == run.kept + count
+      invariant annotations_over(spans, run.start)
+        == open_after(@runs[..index])[..run.kept] + run.opened[..count]
+
+      spec before = spans
+      spec was_open = open
       spans.push(Span { annotation, range: Range(run.start, @plain.size), depth: open.size })
       open.push(spans.size - 1)
+      proof run_opens(self, index, spans[spans.size - 1])
+      proof opening_keeps_listed(self, before, was_open, spans, open, run.start)
     }
+
+    proof run_keeps_listed(self, spans, open, index, @run_end(index))
   }
 
   spans
