@@ -198,6 +198,39 @@ pub spec fn Annotated.opens(self, span: Span<A>) -> Bool {
     and (start == 0 or span.depth >= common_depth(@layers()[start - 1], @layers()[start]))
 }
 
+pub spec fn Range.contains(self, other: Range) -> Bool {
+  @start <= other.start and other.end <= @end
+}
+
+// Whether the ranges overlap, and neither contains the other.
+pub spec fn Range.crosses(self, other: Range) -> Bool {
+  max(@start, other.start) < min(@end, other.end)
+    and not @contains(other)
+    and not other.contains(self)
+}
+
+pub spec fn none_cross<A: Equal + Copy + Owned>(entries: [Entry<A>]) -> Bool {
+  every first in entries {
+    every second in entries { not first.range.crosses(second.range) }
+  }
+}
+
+// Whether `order` has each entry's index once: by start, then widest first, then as in the list.
+pub spec fn is_opening_order<A: Equal + Copy + Owned>(entries: [Entry<A>], order: [Int]) -> Bool {
+  order.size == entries.size
+    and (every index in order { 0 <= index < entries.size })
+    and (every index in 0..entries.size { order.has(index) })
+    and every j in 0..order.size {
+      every i in 0..j {
+        earlier = entries[order[i]].range
+        later = entries[order[j]].range
+        earlier.start < later.start
+          or (earlier.start == later.start and earlier.end > later.end)
+          or (earlier == later and order[i] < order[j])
+      }
+    }
+}
+
 // The annotations that aren't picked, in the order that they had.
 pub spec fn unpicked<A: Equal + Copy + Owned>(
   annotations: [A],

@@ -77,6 +77,15 @@ pub fn Annotated.spans(self) -> List<Span<A>> {
 // would be.
 pub fn Annotated.annotate_ranges(self, entries: [Entry<A>], innermost: Bool = false) -> Annotated<A>
     fails BadRange | Overlap {
+  spec are_valid = every entry in entries { @is_range(entry.range.start, entry.range.end) }
+  claim succeeds == (are_valid and none_cross(entries))
+  claim if fails BadRange { index } { @is_first_bad(entries.map(entry => entry.range), index) }
+  claim if fails Overlap { first, second } {
+    are_valid
+      and first < second < entries.size
+      and entries[first].range.crosses(entries[second].range)
+  }
+
   if entries.find_where(entry => not @can_slice(entry.range)) is some(index) {
     fail BadRange { index }
   }
@@ -181,9 +190,10 @@ inline fn Annotated.append_unpicked(
   proof unpicked_keeps_prefix(written, reader.written, is_picked)
 }
 
-// Returns the entries' indexes in the order that they open. The sort keeps ties in the list's
-// order.
+// Returns the entries' indexes in the order that they open. Ties stay in the list's order.
 fn opening_order<A: Equal + Copy + Owned>(entries: [Entry<A>]) -> List<Int> {
+  claim is_opening_order(entries, result)
+
   entries.sorted_indexes((first, second) => first.range.opens_before(second.range))
 }
 
@@ -191,11 +201,51 @@ fn Range.opens_before(self, other: Range) -> Bool {
   @start < other.start or (@start == other.start and @end > other.end)
 }
 
-fn find_overlap<A: Equal + Copy + Owned>(entries: [Entry<A>], order: [Int]) -> Overlap? {
+inline fn find_overlap<A: Equal + Copy + Owned>(entries: [Entry<A>], order: [Int]) -> Overlap? {
+  spec is_ready = is_opening_order(entries, order)
+    and every entry in entries { entry.range.start <= entry.range.end }
+  claim if is_ready and result is none { none_cross(entries) }
+  claim if is_ready and result is some(Overlap { first, second }) {
+    first < second < entries.size and entries[first].range.crosses(entries[second].range)
+  }
+
   var open = List<Int>()
-  for index in order {
+  for done, index in order {
+    invariant every i in open { order[..done].has(i) }
+    invariant if is_ready {
+      every j in 0..open.size {
+        every i in 0..j { entries[open[j]].range.end <= entries[open[i]].range.end }
+      }
+    }
+
+    invariant if is_ready and done < order.size {
+      every i in order[..done] {
+        open.has(i) or entries[i].range.end <= entries[order[done]].range.start
+      }
+    }
+
+    invariant if is_ready {
+      every j in 0..done {
+        every i in 0..j { entries[order[i]].range.nests_with(entries[order[j]].range) }
+      }
+    }
+
     range = entries[index].range
-    while open.last() is some(last) and entries[last].range.end <= range.start { _ = open.pop() }
+    while open.last() is some(last) and entries[last].range.end <= range.start {
+      invariant every i in open { order[..done].has(i) }
+      invariant if is_ready {
+        every j in 0..open.size {
+          every i in 0..j { entries[open[j]].range.end <= entries[open[i]].range.end }
+        }
+      }
+
+      invariant if is_ready {
+        every i in order[..done] { open.has(i) or entries[i].range.end <= range.start }
+      }
+
+      _ = open.pop()
+    }
+
     if open.last() is some(outer) and entries[outer].range.end < range.end {
       return Overlap { first: min(outer, index), second: max(outer, index) }
     }
