@@ -231,6 +231,48 @@ pub spec fn is_opening_order<A: Equal + Copy + Owned>(entries: [Entry<A>], order
     }
 }
 
+pub spec fn in_order<A: Equal + Copy + Owned>(entries: [Entry<A>], order: [Int]) -> [Entry<A>] {
+  require every index in order { 0 <= index < entries.size }
+
+  order.map(index => entries[index])
+}
+
+pub spec fn entries_of<A: Equal + Copy + Owned>(spans: [Span<A>]) -> [Entry<A>] {
+  spans.map(span => Entry { annotation: span.annotation, range: span.range })
+}
+
+// The entries that cover a position, in the list's order.
+pub spec fn covering<A: Equal + Copy + Owned>(entries: [Entry<A>], position: Int) -> [Entry<A>] {
+  claim every entry in result { entry.range.covers(position) and entries.has(entry) }
+
+  last = entries.last() else return []
+  before = covering(entries[..entries.size - 1], position)
+  if last.range.covers(position) { before + [last] } else { before }
+}
+
+// Whether a new annotation belongs inside an old one, on a character that they both cover.
+pub spec fn is_inside(added: Range, existing: Range, innermost: Bool) -> Bool {
+  innermost or not added.contains(existing)
+}
+
+// One character's old and new annotations, merged without changing the order of either.
+pub spec fn interleaved<A: Equal + Copy + Owned>(
+  olds: [Entry<A>],
+  news: [Entry<A>],
+  innermost: Bool,
+) -> [A] {
+  decreases olds.size + news.size
+  claim result.size == olds.size + news.size
+
+  if news.last() is some(added)
+      and (olds.size == 0 or is_inside(added.range, olds[olds.size - 1].range, innermost)) {
+    return interleaved(olds, news[..news.size - 1], innermost) + [added.annotation]
+  }
+
+  existing = olds.last() else return []
+  interleaved(olds[..olds.size - 1], news, innermost) + [existing.annotation]
+}
+
 // The annotations that aren't picked, in the order that they had.
 pub spec fn unpicked<A: Equal + Copy + Owned>(
   annotations: [A],

@@ -1,5 +1,5 @@
 // Laws about several calls. Users can't import this file, which is only here for its proofs.
-import ./annotated { Annotated, Event, Range, concat, join, matches_from }
+import ./annotated { Annotated, Entry, Event, Range, concat, join, matches_from }
 
 // Cutting a text in two and rejoining it leaves every character with the same annotations in the
 // same order.
@@ -56,6 +56,8 @@ pub fn make_each_edit(
   ranges: [Range],
   range: Range?,
   picked: [Text],
+  entries: [Entry<Text>],
+  innermost: Bool,
 ) {
   claim never panics
   claim terminates
@@ -75,4 +77,5 @@ pub fn make_each_edit(
   _ = (text.find_all(part), text.spans(), text.unannotate(tag => picked.has(tag), range))
   _ = Annotated<Text>.from_events(events) catch _ {}
   _ = text.slices(ranges) catch _ {}
+  _ = text.annotate_ranges(entries, innermost) catch _ {}
 }

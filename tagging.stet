@@ -86,6 +86,15 @@ pub fn Annotated.annotate_ranges(self, entries: [Entry<A>], innermost: Bool = fa
       and entries[first].range.crosses(entries[second].range)
   }
 
+  claim if succeeds { result.plain == @plain }
+  claim if succeeds {
+    olds = entries_of(@spans())
+    news = in_order(entries, opening_order(entries))
+    every position, layer in result.layers() {
+      layer == interleaved(covering(olds, position), covering(news, position), innermost)
+    }
+  }
+
   if entries.find_where(entry => not @can_slice(entry.range)) is some(index) {
     fail BadRange { index }
   }
@@ -93,7 +102,11 @@ pub fn Annotated.annotate_ranges(self, entries: [Entry<A>], innermost: Bool = fa
   order = opening_order(entries)
   if find_overlap(entries, order) is some(overlap) { fail overlap }
   existing = @spans().map(span => span.entry())
-  interleave_text(@plain, existing, order.map(index => entries[index]), innermost)
+  added = order.map(index => entries[index])
+  prove existing == entries_of(@spans()) and added == in_order(entries, order)
+  prove entries_nest(existing, @plain)
+  prove entries_nest(added, @plain)
+  interleave_text(@plain, existing, added, innermost)
 }
 
 // Returns a copy in which each character in `range`, or in the whole text if that's left out, has
@@ -257,14 +270,44 @@ inline fn find_overlap<A: Equal + Copy + Owned>(entries: [Entry<A>], order: [Int
 }
 
 // Builds a text from two lists of entries. Each of them nests, and is in the order that it opens.
-fn interleave_text<A: Equal + Copy + Owned>(
+inline fn interleave_text<A: Equal + Copy + Owned>(
   plain: Str,
   existing: [Entry<A>],
   added: [Entry<A>],
   innermost: Bool,
 ) -> Annotated<A> {
+  spec is_ready = entries_nest(existing, plain) and entries_nest(added, plain)
+  claim if is_ready { result.plain == plain }
+  claim if is_ready {
+    every position, layer in result.layers() {
+      layer == interleaved(covering(existing, position), covering(added, position), innermost)
+    }
+  }
+
   var text = Annotated<A>.new(), olds = Sweep<A> {}, news = Sweep<A> {}, at = 0
   while at < plain.size {
+    decreases plain.size - at
+    invariant if is_ready { plain.is_boundary(at) and text.plain == plain.bytes[..at] }
+    invariant if is_ready { olds.is_at(existing, at - 1) and news.is_at(added, at - 1) }
+    invariant if is_ready {
+      text.open_at_end == interleaved(olds.open, news.open, innermost)
+    }
+
+    invariant if is_ready {
+      every position, layer in text.layers() {
+        layer == interleaved(covering(existing, position), covering(added, position), innermost)
+      }
+    }
+
+    spec were_old = olds.open
+    spec were_new = news.open
+    proof if is_ready {
+      covering_is_a_chain(existing, plain, at - 1)
+      covering_is_a_chain(added, plain, at - 1)
+      covering_is_a_chain(existing, plain, at)
+      covering_is_a_chain(added, plain, at)
+    }
+
     // An old annotation stays open until it ends. A new one also closes when it's inside an old one
     // that ends here, or has to go inside one that starts here.
     (old_kept, new_lasting) = (olds.count_lasting(at), news.count_lasting(at))
@@ -276,6 +319,17 @@ fn interleave_text<A: Equal + Copy + Owned>(
 
     stop = min(olds.next_change(existing, plain.size), news.next_change(added, plain.size))
     opened = interleave(olds.open[old_kept..], news.open[new_kept..], innermost)
+    proof if is_ready {
+      prove is_cut(were_old, old_kept, were_new, new_kept, innermost)
+      prove is_cut(olds.open, old_kept, news.open, new_kept, innermost)
+      interleaved_splits(were_old, old_kept, were_new, new_kept, innermost)
+      interleaved_splits(olds.open, old_kept, news.open, new_kept, innermost)
+      sweep_stays(olds, existing, plain, at, stop)
+      sweep_stays(news, added, plain, at, stop)
+      prove text.open_at_end[..old_kept + new_kept] + opened
+        == interleaved(olds.open, news.open, innermost)
+    }
+
     text.push_run(plain[at..stop], old_kept + new_kept, opened)
     at = stop
   }
@@ -295,6 +349,14 @@ fn count_outside<A: Equal + Copy + Owned>(
   existing: Range?,
   innermost: Bool,
 ) -> Size {
+  claim result <= news.size
+  claim if existing is some(range) {
+    (result == 0 or not is_inside(news[result - 1].range, range, innermost))
+      and every i in result..news.size { is_inside(news[i].range, range, innermost) }
+  } else {
+    result == news.size
+  }
+
   range = existing else return news.size
   var count = news.size
   while count > 0 and goes_inside(news[count - 1].range, range, innermost) { count -= 1 }
@@ -307,9 +369,24 @@ fn interleave<A: Equal + Copy + Owned>(
   news: [Entry<A>],
   innermost: Bool,
 ) -> List<A> {
+  spec is_ready = is_chain(olds) and is_chain(news)
+  claim if is_ready { result == interleaved(olds, news, innermost) }
+
   var merged = List<A>(), placed = 0
-  for existing in olds {
+  for done, existing in olds {
+    invariant 0 <= placed <= news.size
+    invariant if is_ready { is_cut(olds, done, news, placed, innermost) }
+    invariant if is_ready {
+      merged == interleaved(olds[..done], news[..placed], innermost)
+    }
+
     while placed < news.size and not goes_inside(news[placed].range, existing.range, innermost) {
+      invariant 0 <= placed <= news.size
+      invariant if is_ready { is_cut(olds, done, news, placed, innermost) }
+      invariant if is_ready {
+        merged == interleaved(olds[..done], news[..placed], innermost)
+      }
+
       merged.push(news[placed].annotation)
       placed += 1
     }
@@ -317,7 +394,12 @@ fn interleave<A: Equal + Copy + Owned>(
     merged.push(existing.annotation)
   }
 
-  for added in news[placed..] { merged.push(added.annotation) }
+  for index in placed..news.size {
+    invariant if is_ready { merged == interleaved(olds, news[..index], innermost) }
+
+    merged.push(news[index].annotation)
+  }
+
   merged
 }
 
@@ -330,6 +412,10 @@ type Sweep<A: Equal + Copy + Owned> {
 
 // Returns how many of the open entries carry on past `position`.
 fn Sweep.count_lasting(self, position: Int) -> Size {
+  claim result <= @open.size
+  claim result == 0 or position < @open[result - 1].range.end
+  claim every i in result..@open.size { @open[i].range.end <= position }
+
   var count = @open.size
   while count > 0 and @open[count - 1].range.end <= position { count -= 1 }
   count
@@ -337,11 +423,43 @@ fn Sweep.count_lasting(self, position: Int) -> Size {
 
 // Moves to `position`, where the first `lasting` of the open entries carry on.
 fn Sweep.advance(edit self, entries: [Entry<A>], lasting: Size, position: Int) {
+  spec is_ready = (old self).is_at(entries, position - 1)
+    and are_sorted(entries)
+    and every i, entry in old @open { (i < lasting) == (position < entry.range.end) }
+  require lasting <= @open.size
+  claim if is_ready { @is_at(entries, position) }
+  claim lasting <= @open.size and @open[..lasting] == (old @open)[..lasting]
+  claim if is_ready {
+    every i in lasting..@open.size { @open[i].range.start == position }
+  }
+
+  // Whatever the entries are, the next change is further on.
+  claim @next >= entries.size or position < entries[@next].range.start
+  claim every i in lasting..@open.size { position < @open[i].range.end }
+
+  proof if is_ready {
+    lasting_cover(self, entries, lasting, position - 1, position)
+  }
+
   @open.truncate(lasting)
   while @next < entries.size and entries[@next].range.start <= position {
+    invariant if is_ready {
+      old @next <= @next <= entries.size
+        and every i in 0..@next { entries[i].range.start <= position }
+    }
+
+    invariant if is_ready { @open == covering(entries[..@next], position) }
+    invariant lasting <= @open.size and @open[..lasting] == (old @open)[..lasting]
+    invariant every i in lasting..@open.size { position < @open[i].range.end }
+    invariant if is_ready {
+      every i in lasting..@open.size { @open[i].range.start == position }
+    }
+
     if position < entries[@next].range.end { @open.push(entries[@next]) }
     @next += 1
   }
+
+  proof if is_ready { later_entries_miss(entries, @next, position) }
 }
 
 // Returns the next offset at which an entry opens or closes, in a text of this size.

@@ -193,3 +193,168 @@ proof fn run_keeps_listed<A: Equal + Copy + Owned>(
     same_spans_cover(spans, at, spans, start)
   }
 }
+
+spec fn are_sorted<A: Equal + Copy + Owned>(entries: [Entry<A>]) -> Bool {
+  every j in 0..entries.size {
+    every i in 0..j { entries[i].range.start <= entries[j].range.start }
+  }
+}
+
+// Whether the entries are ranges of `plain` that nest, and are in the order that they open.
+spec fn entries_nest<A: Equal + Copy + Owned>(entries: [Entry<A>], plain: Str) -> Bool {
+  (every entry in entries {
+    entry.range.start <= entry.range.end
+      and plain.is_boundary(entry.range.start)
+      and plain.is_boundary(entry.range.end)
+  })
+    and every j in 0..entries.size {
+      every i in 0..j { entries[i].range.nests_with(entries[j].range) }
+    }
+}
+
+// Whether each entry contains all those after it.
+spec fn is_chain<A: Equal + Copy + Owned>(entries: [Entry<A>]) -> Bool {
+  every j in 0..entries.size {
+    every i in 0..j { entries[i].range.contains(entries[j].range) }
+  }
+}
+
+// Whether the first `old_count` and `new_count` annotations go outside all the rest.
+spec fn is_cut<A: Equal + Copy + Owned>(
+  olds: [Entry<A>],
+  old_count: Int,
+  news: [Entry<A>],
+  new_count: Int,
+  innermost: Bool,
+) -> Bool {
+  0 <= old_count <= olds.size
+    and 0 <= new_count <= news.size
+    and (every i in 0..old_count {
+      every j in new_count..news.size { is_inside(news[j].range, olds[i].range, innermost) }
+    })
+    and every i in old_count..olds.size {
+      every j in 0..new_count { not is_inside(news[j].range, olds[i].range, innermost) }
+    }
+}
+
+spec fn Sweep.is_at(self, entries: [Entry<A>], position: Int) -> Bool {
+  @next <= entries.size
+    and @open == covering(entries, position)
+    and every i, entry in entries { (i < @next) == (entry.range.start <= position) }
+}
+
+proof fn interleaved_splits<A: Equal + Copy + Owned>(
+  olds: [Entry<A>],
+  old_count: Int,
+  news: [Entry<A>],
+  new_count: Int,
+  innermost: Bool,
+) {
+  require is_cut(olds, old_count, news, new_count, innermost)
+  decreases olds.size + news.size
+
+  claim interleaved(olds, news, innermost)
+    == interleaved(olds[..old_count], news[..new_count], innermost)
+      + interleaved(olds[old_count..], news[new_count..], innermost)
+
+  if new_count < news.size
+      and (old_count == olds.size
+        or is_inside(news[news.size - 1].range, olds[olds.size - 1].range, innermost)) {
+    interleaved_splits(olds, old_count, news[..news.size - 1], new_count, innermost)
+  } else if old_count < olds.size {
+    interleaved_splits(olds[..olds.size - 1], old_count, news, new_count, innermost)
+  }
+}
+
+proof fn covering_is_a_chain<A: Equal + Copy + Owned>(
+  entries: [Entry<A>],
+  plain: Str,
+  position: Int,
+) {
+  require entries_nest(entries, plain)
+  decreases entries.size
+
+  claim is_chain(covering(entries, position))
+
+  if entries.size > 0 {
+    covering_is_a_chain(entries[..entries.size - 1], plain, position)
+  }
+}
+
+proof fn later_entries_miss<A: Equal + Copy + Owned>(
+  entries: [Entry<A>],
+  count: Int,
+  position: Int,
+) {
+  require 0 <= count <= entries.size,
+    every i in count..entries.size { not entries[i].range.covers(position) }
+  decreases entries.size
+
+  claim covering(entries, position) == covering(entries[..count], position)
+
+  if count < entries.size {
+    later_entries_miss(entries[..entries.size - 1], count, position)
+  }
+}
+
+proof fn all_cover<A: Equal + Copy + Owned>(entries: [Entry<A>], position: Int) {
+  require every entry in entries { entry.range.covers(position) }
+  decreases entries.size
+
+  claim covering(entries, position) == entries
+
+  if entries.size > 0 { all_cover(entries[..entries.size - 1], position) }
+}
+
+proof fn covering_later<A: Equal + Copy + Owned>(entries: [Entry<A>], position: Int, later: Int) {
+  require position <= later, every entry in entries { entry.range.start <= position }
+  decreases entries.size
+
+  claim covering(entries, later) == covering(covering(entries, position), later)
+
+  if entries.size > 0 { covering_later(entries[..entries.size - 1], position, later) }
+}
+
+// Of the entries that the sweep has passed, those that cover `later` are the first of its open
+// ones.
+proof fn lasting_cover<A: Equal + Copy + Owned>(
+  sweep: Sweep<A>,
+  entries: [Entry<A>],
+  lasting: Int,
+  position: Int,
+  later: Int,
+) {
+  require sweep.is_at(entries, position), position <= later, 0 <= lasting <= sweep.open.size
+  require every i, entry in sweep.open { (i < lasting) == (later < entry.range.end) }
+
+  claim covering(entries[..sweep.next], later) == sweep.open[..lasting]
+
+  later_entries_miss(entries, sweep.next, position)
+  covering_later(entries[..sweep.next], position, later)
+  later_entries_miss(sweep.open, lasting, later)
+  all_cover(sweep.open[..lasting], later)
+}
+
+// Nothing opens or closes before the sweep's next change.
+proof fn sweep_stays<A: Equal + Copy + Owned>(
+  sweep: Sweep<A>,
+  entries: [Entry<A>],
+  plain: Str,
+  start: Int,
+  end: Int,
+) {
+  require entries_nest(entries, plain),
+    sweep.is_at(entries, start),
+    is_chain(sweep.open),
+    start < end
+  require sweep.next == entries.size or end <= entries[sweep.next].range.start
+  require sweep.open.size == 0 or end <= sweep.open[sweep.open.size - 1].range.end
+
+  claim every position in start..end { covering(entries, position) == sweep.open }
+  claim sweep.is_at(entries, end - 1)
+
+  prove every position in start..end { covering(entries, position) == sweep.open } by {
+    lasting_cover(sweep, entries, sweep.open.size, start, position)
+    later_entries_miss(entries, sweep.next, position)
+  }
+}
