@@ -273,6 +273,16 @@ pub spec fn interleaved<A: Equal + Copy + Owned>(
   interleaved(olds[..olds.size - 1], news, innermost) + [existing.annotation]
 }
 
+// Whether `whole` has all of `part` in the same order, perhaps with others among them.
+pub spec fn is_subsequence<A: Equal>(part: [A], whole: [A]) -> Bool {
+  decreases whole.size
+
+  wanted = part.last() else return true
+  last = whole.last() else return false
+  is_subsequence(part, whole[..whole.size - 1])
+    or (wanted == last and is_subsequence(part[..part.size - 1], whole[..whole.size - 1]))
+}
+
 // The annotations that aren't picked, in the order that they had.
 pub spec fn unpicked<A: Equal + Copy + Owned>(
   annotations: [A],

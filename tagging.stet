@@ -109,6 +109,73 @@ pub fn Annotated.annotate_ranges(self, entries: [Entry<A>], innermost: Bool = fa
   interleave_text(@plain, existing, added, innermost)
 }
 
+// Putting annotations on leaves each character with all that it had, in the same order.
+pub proof fn old_annotations_are_kept<A: Equal + Copy + Owned>(
+  text: Annotated<A>,
+  entries: [Entry<A>],
+  innermost: Bool,
+) {
+  claim if text.annotate_ranges(entries, innermost) returns annotated {
+    every position, layer in text.layers() { is_subsequence(layer, annotated.layers()[position]) }
+  }
+
+  if text.annotate_ranges(entries, innermost) returns annotated {
+    spec olds = entries_of(text.spans())
+    spec news = in_order(entries, opening_order(entries))
+    prove every position, layer in text.layers() {
+      is_subsequence(layer, annotated.layers()[position])
+    } by {
+      covering_spans(text.spans(), position)
+      interleaved_has_olds(covering(olds, position), covering(news, position), innermost)
+    }
+  }
+}
+
+// Putting annotations on never breaks an old one: it still stays open across all of its range.
+pub proof fn old_annotations_stay_whole<A: Equal + Copy + Owned>(
+  text: Annotated<A>,
+  entries: [Entry<A>],
+  innermost: Bool,
+) {
+  claim if text.annotate_ranges(entries, innermost) returns annotated {
+    every span in text.spans() {
+      shared(annotated.layers()[span.range.start..span.range.end]).has(span.annotation)
+    }
+  }
+
+  if text.annotate_ranges(entries, innermost) returns annotated {
+    spec olds = entries_of(text.spans())
+    spec news = in_order(entries, opening_order(entries))
+    prove entries_nest(olds, text.plain) and entries_nest(news, text.plain)
+    prove every index, span in text.spans() {
+      shared(annotated.layers()[span.range.start..span.range.end]).has(span.annotation)
+    } by {
+      stays_whole(annotated.layers(), text.plain, olds, index, news, innermost)
+    }
+  }
+}
+
+// Putting a text's annotations on its stripped string gives an equal text.
+pub proof fn spans_rebuild_the_text<A: Equal + Copy + Owned>(text: Annotated<A>, innermost: Bool) {
+  spec entries = text.spans().map(span => span.entry())
+  spec stripped = Annotated<A>.new(text.plain)
+  claim not (stripped.annotate_ranges(entries, innermost) fails _)
+  claim if stripped.annotate_ranges(entries, innermost) returns rebuilt { rebuilt == text }
+
+  prove entries == entries_of(text.spans())
+  prove none_cross(entries)
+  if stripped.annotate_ranges(entries, innermost) returns rebuilt {
+    nested_entries_keep_their_order(entries, text.plain, opening_order(entries))
+    prove every position, layer in text.layers() { rebuilt.layers()[position] == layer } by {
+      covering_spans(stripped.spans(), position)
+      covering_spans(text.spans(), position)
+      interleaved_without_olds(covering(entries, position), innermost)
+    }
+
+    equal_means_same_content(rebuilt, text)
+  }
+}
+
 // Returns a copy in which each character in `range`, or in the whole text if that's left out, has
 // lost the annotations that `is_picked` picks. It returns none if `slice` would refuse the range.
 pub fn Annotated.unannotate(
