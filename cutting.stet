@@ -28,7 +28,6 @@ pub fn Annotated.slices(self, ranges: [Range]) -> List<Annotated<A>> fails BadRa
   var excerpts = List.filled(ranges.size, Annotated<A>.new()), reader = Reader<A> {}
   order = ranges.sorted_indexes((first, second) => first.start < second.start)
   for done, index in order {
-    invariant excerpts.size == ranges.size
     invariant every i in order[done..] { reader.can_reach(@runs, ranges[i].start) }
     invariant every i, range in ranges {
       if range.start == range.end or order[..done].has(i) {
@@ -82,7 +81,6 @@ pub fn Annotated.find_all(self, part: Str) -> List<Range> {
   while not part.is_empty() and @plain.bytes[searched..].find_bytes(part) is some(distance) {
     invariant @plain.is_boundary(searched)
     invariant matches + matches_from(@plain, part, searched) == matches_from(@plain, part, 0)
-    invariant every range in matches { @plain.slice(range.start, range.end) == part }
 
     start = searched + distance
     searched = start + part.size

@@ -103,8 +103,6 @@ pub fn Annotated.annotate_ranges(self, entries: [Entry<A>], innermost: Bool = fa
   if find_overlap(entries, order) is some(overlap) { fail overlap }
   existing = @spans().map(span => span.entry())
   added = order.map(index => entries[index])
-  prove existing == entries_of(@spans()) and added == in_order(entries, order)
-  prove entries_nest(existing, @plain)
   prove entries_nest(added, @plain)
   interleave_text(@plain, existing, added, innermost)
 }
@@ -168,7 +166,6 @@ pub proof fn spans_rebuild_the_text<A: Equal + Copy + Owned>(text: Annotated<A>,
     nested_entries_keep_their_order(entries, text.plain, opening_order(entries))
     prove every position, layer in text.layers() { rebuilt.layers()[position] == layer } by {
       covering_spans(stripped.spans(), position)
-      covering_spans(text.spans(), position)
       interleaved_without_olds(covering(entries, position), innermost)
     }
 
@@ -292,17 +289,6 @@ inline fn find_overlap<A: Equal + Copy + Owned>(entries: [Entry<A>], order: [Int
   var open = List<Int>()
   for done, index in order {
     invariant every i in open { order[..done].has(i) }
-    invariant if is_ready {
-      every j in 0..open.size {
-        every i in 0..j { entries[open[j]].range.end <= entries[open[i]].range.end }
-      }
-    }
-
-    invariant if is_ready and done < order.size {
-      every i in order[..done] {
-        open.has(i) or entries[i].range.end <= entries[order[done]].range.start
-      }
-    }
 
     invariant if is_ready {
       every j in 0..done {
@@ -312,7 +298,6 @@ inline fn find_overlap<A: Equal + Copy + Owned>(entries: [Entry<A>], order: [Int
 
     range = entries[index].range
     while open.last() is some(last) and entries[last].range.end <= range.start {
-      invariant every i in open { order[..done].has(i) }
       invariant if is_ready {
         every j in 0..open.size {
           every i in 0..j { entries[open[j]].range.end <= entries[open[i]].range.end }
@@ -387,14 +372,10 @@ inline fn interleave_text<A: Equal + Copy + Owned>(
     stop = min(olds.next_change(existing, plain.size), news.next_change(added, plain.size))
     opened = interleave(olds.open[old_kept..], news.open[new_kept..], innermost)
     proof if is_ready {
-      prove is_cut(were_old, old_kept, were_new, new_kept, innermost)
-      prove is_cut(olds.open, old_kept, news.open, new_kept, innermost)
       interleaved_splits(were_old, old_kept, were_new, new_kept, innermost)
       interleaved_splits(olds.open, old_kept, news.open, new_kept, innermost)
       sweep_stays(olds, existing, plain, at, stop)
       sweep_stays(news, added, plain, at, stop)
-      prove text.open_at_end[..old_kept + new_kept] + opened
-        == interleaved(olds.open, news.open, innermost)
     }
 
     text.push_run(plain[at..stop], old_kept + new_kept, opened)
@@ -441,18 +422,13 @@ fn interleave<A: Equal + Copy + Owned>(
 
   var merged = List<A>(), placed = 0
   for done, existing in olds {
-    invariant 0 <= placed <= news.size
     invariant if is_ready { is_cut(olds, done, news, placed, innermost) }
     invariant if is_ready {
       merged == interleaved(olds[..done], news[..placed], innermost)
     }
 
     while placed < news.size and not goes_inside(news[placed].range, existing.range, innermost) {
-      invariant 0 <= placed <= news.size
       invariant if is_ready { is_cut(olds, done, news, placed, innermost) }
-      invariant if is_ready {
-        merged == interleaved(olds[..done], news[..placed], innermost)
-      }
 
       merged.push(news[placed].annotation)
       placed += 1
@@ -510,18 +486,6 @@ fn Sweep.advance(edit self, entries: [Entry<A>], lasting: Size, position: Int) {
 
   @open.truncate(lasting)
   while @next < entries.size and entries[@next].range.start <= position {
-    invariant if is_ready {
-      old @next <= @next <= entries.size
-        and every i in 0..@next { entries[i].range.start <= position }
-    }
-
-    invariant if is_ready { @open == covering(entries[..@next], position) }
-    invariant lasting <= @open.size and @open[..lasting] == (old @open)[..lasting]
-    invariant every i in lasting..@open.size { position < @open[i].range.end }
-    invariant if is_ready {
-      every i in lasting..@open.size { @open[i].range.start == position }
-    }
-
     if position < entries[@next].range.end { @open.push(entries[@next]) }
     @next += 1
   }

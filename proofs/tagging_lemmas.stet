@@ -100,12 +100,8 @@ proof fn closing_keeps_listed<A: Equal + Copy + Owned>(
   claim annotations_over(before, position)
     == annotations_over(after, position) + [before[closed].annotation]
 
-  prove (open + [closed])[open.size] == closed
   prove closed < before.size and before[closed].range.end == text.plain.size
-  prove every i in closed + 1..before.size { before[i].range.end <= position }
-  prove every at in 0..position { annotations_over(after, at) == annotations_over(before, at) } by {
-    same_spans_cover(before, at, after, at)
-  }
+  prove every at in 0..position { annotations_over(after, at) == annotations_over(before, at) }
 
   prove every i, span in after {
     span.depth == annotations_over(after[..i], span.range.start).size
@@ -114,12 +110,8 @@ proof fn closing_keeps_listed<A: Equal + Copy + Owned>(
   }
 
   prove spans_nest(after)
-  prove every depth, i in open { (open + [closed])[depth] == i and i < closed }
-  prove are_open(after, open, position, text.plain.size)
 
   later_spans_miss(before, closed + 1, position)
-  later_spans_miss(after, closed, position)
-  same_spans_cover(before[..closed], position, after[..closed], position)
 }
 
 // `after` is `before` with one more span, which opens at `position`.
@@ -143,15 +135,6 @@ proof fn opening_keeps_listed<A: Equal + Copy + Owned>(
 
   claim text.is_listed(after, open, position)
   claim annotations_over(after, position) == annotations_over(before, position) + [added.annotation]
-
-  prove every at in 0..position { annotations_over(after, at) == annotations_over(before, at) }
-  prove every i in 0..before.size {
-    identical(after[..i], before[..i]) and identical(after[i], before[i])
-  }
-
-  prove have_their_depths(after)
-  prove spans_nest(after)
-  prove are_open(after, open, position, text.plain.size)
 }
 
 proof fn run_opens<A: Equal + Copy + Owned>(text: Annotated<A>, index: Int, span: Span<A>) {
@@ -368,10 +351,7 @@ proof fn covering_spans<A: Equal + Copy + Owned>(spans: [Span<A>], position: Int
 
   claim annotations_of(covering(entries_of(spans), position)) == annotations_over(spans, position)
 
-  if spans.size > 0 {
-    prove entries_of(spans)[..spans.size - 1] == entries_of(spans[..spans.size - 1])
-    covering_spans(spans[..spans.size - 1], position)
-  }
+  if spans.size > 0 { covering_spans(spans[..spans.size - 1], position) }
 }
 
 proof fn interleaved_has_olds<A: Equal + Copy + Owned>(
@@ -384,10 +364,7 @@ proof fn interleaved_has_olds<A: Equal + Copy + Owned>(
   claim is_subsequence(annotations_of(olds), interleaved(olds, news, innermost))
 
   if news.size > 0 { interleaved_has_olds(olds, news[..news.size - 1], innermost) }
-  if olds.size > 0 {
-    prove annotations_of(olds)[..olds.size - 1] == annotations_of(olds[..olds.size - 1])
-    interleaved_has_olds(olds[..olds.size - 1], news, innermost)
-  }
+  if olds.size > 0 { interleaved_has_olds(olds[..olds.size - 1], news, innermost) }
 }
 
 proof fn interleaved_without_olds<A: Equal + Copy + Owned>(news: [Entry<A>], innermost: Bool) {
@@ -396,16 +373,6 @@ proof fn interleaved_without_olds<A: Equal + Copy + Owned>(news: [Entry<A>], inn
   claim interleaved([], news, innermost) == annotations_of(news)
 
   if news.size > 0 { interleaved_without_olds(news[..news.size - 1], innermost) }
-}
-
-proof fn rising_by_at_least_one(numbers: [Int], low: Int, high: Int) {
-  require 0 <= low <= high < numbers.size,
-    every i in 1..numbers.size { numbers[i - 1] < numbers[i] }
-  decreases high - low
-
-  claim numbers[high] - numbers[low] >= high - low
-
-  if low < high { rising_by_at_least_one(numbers, low, high - 1) }
 }
 
 proof fn nested_entries_keep_their_order<A: Equal + Copy + Owned>(
@@ -418,11 +385,7 @@ proof fn nested_entries_keep_their_order<A: Equal + Copy + Owned>(
 
   claim in_order(entries, order) == entries
 
-  prove every i in 1..order.size { order[i - 1] < order[i] }
-  prove every i, index in order { index == i } by {
-    rising_by_at_least_one(order, 0, i)
-    rising_by_at_least_one(order, i, order.size - 1)
-  }
+  prove every i, index in order { index == i }
 }
 
 // The entries that go outside an annotation on this range.
@@ -456,7 +419,6 @@ proof fn around_comes_first<A: Equal + Copy + Owned>(
   claim every i in outer.size..open.size { is_inside(open[i].range, range, innermost) }
 
   if entries.size > 0 {
-    covering_is_a_chain(entries, plain, position)
     around_comes_first(entries[..entries.size - 1], plain, range, innermost, position)
   }
 }
@@ -569,6 +531,4 @@ proof fn stays_whole<A: Equal + Copy + Owned>(
   }
 
   common_prefix_is_shared(path, layers[range.start..range.end])
-  prove path.size > 0 and path[path.size - 1] == olds[index].annotation
-  prove shared(layers[range.start..range.end])[path.size - 1] == olds[index].annotation
 }
