@@ -11,7 +11,15 @@ pub module
 
 import unicode
 
-part cutting, events, layout, meaning, replacing, tagging, proofs/lemmas, proofs/tagging_lemmas
+part cutting
+part events
+part interleaving
+part layout
+part meaning
+part replacing
+part tagging
+part proofs/lemmas
+part proofs/tagging_lemmas
 
 // An annotation can be of any type that has `==`. It's copied when a cut falls inside it.
 pub type Annotated<A: Equal + Copy + Owned> {
