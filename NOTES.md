@@ -1,7 +1,7 @@
 # Notes
 
 ## Open questions
-- **Does a new annotation count once for each piece, in the time that putting it on may take?** The ticket asks for time that's linear in what the call reads and returns. Here it's linear in the pieces that the new annotations are broken into, before equal ones that touch become one. The two differ much only if many nested entries are broken by old annotations that they're equal to. So 20,000 copies of one tag, all put innermost on a text that has the same tag in 20,000 places, take over a second, and that grows with the square. Avoiding it would take an index of the repeats among the nested entries.
+None.
 
 ## Rules that must always hold
 1. Styles never change what an edit does to my text. Editing and then stripping gives the same string as stripping and then editing, so a search matches across style boundaries.
@@ -12,6 +12,8 @@
 6. Putting annotations on or taking them off never changes the string, nor any character's other annotations or their order.
 7. Putting annotations on never breaks an old one in pieces.
 8. If I list a text's annotations and put them on its stripped string, I get an equal text, provided that each annotation equals itself.
+9. Changing case never adds, drops or breaks an annotation. Listing the result gives the same annotations, in the same order and at the same depths.
+10. After a change of case, each annotation covers just what its own characters became.
 
 ## Other rules
 - Equal annotations that touch become one, in every call. That's what heals a cut when its halves are rejoined. So two neighboring words that are both tagged `noun`, with nothing between them, render as one noun, unless each tag has an id.
@@ -20,6 +22,9 @@
 - Putting annotations on fails at the first entry whose range `slice` would refuse, even if it's empty. Otherwise it fails if two entries overlap and neither contains the other, and names the lower index first. Entries that only touch don't overlap.
 - Taking annotations off a range leaves them on the characters outside it. A bad range gives none.
 - Listing, putting on, taking off, finding every match and cutting many excerpts each take linear time in what they read and return, apart from sorting the ranges.
+- In the time for putting annotations on, a new annotation counts once for each piece that it's broken into, even if equal annotations then join the pieces up.
+- Upper and lower case are Unicode's full conversions, with no language's special rules, and nothing is normalized. Neither can fail, and each takes linear time in the text and its annotations. The annotations themselves aren't converted.
+- Whether a Σ ends a word, and so becomes ς in lower case, goes by the whole stripped string (rule 1). The edge of an annotation doesn't end a word.
 - An empty search string or separator matches nowhere in `replace`, `split` and `find_all`, and at 0 in `find`, as with a Str.
 - `trim` removes only ASCII whitespace, and `lines` drops a leading byte order mark, as a Str's do.
 - `slice` may cut between a letter and its accent, as a Str's may. `truncate` never does.
