@@ -11,6 +11,7 @@ pub module
 
 import unicode
 
+part casing
 part cutting
 part events
 part interleaving

@@ -60,6 +60,7 @@ fn main() {
   hits = text.find_all("bc").map(range => Entry { annotation: Element { name: "u" }, range })
   bare = text.unannotate(tag => tag == upper, Range(1, 2)) else panic("the range is valid")
   print([text.annotate_ranges(hits), bare] + text.slices(text.spans().map(span => span.range)))
+  print([text.upper(), element("B", "É").lower()])
 }
 END
 
@@ -71,6 +72,7 @@ cat > expected <<'END'
  <i>x</i>|<i>x</i> | <i>x</i> |<em> a</em>…|<i>x</i> |
 true 5 1
 <em> a<u>b</u></em><u>c</u> |<em> </em>a<em>b</em>c |<em> ab</em>|
+<em> AB</em>C |<B>é</B>|
 END
 
 stet release -o "$work/out/user"

@@ -50,6 +50,7 @@ fn every_edit<A: Equal + Copy + Owned>(
   var results = text.split(part) + text.lines()
   results += [text.trim(), text.trim_start(), text.trim_end(), join([text, text], other)]
   results += [text.replace(part, other), text.replace_first(part, other)]
+  results += [text.upper(), text.upper().lower()]
   results.push(Annotated<A>.from_events(text.render() + other.render()))
   for start in 0..=text.plain.size {
     results += [text.truncate(start), text.fit(start), text.center(start + 1)]
@@ -228,6 +229,15 @@ test "when an edit makes equal annotations meet, the earlier is kept" {
   expect markup_with_ids(text.replace("a-", wrapped("c", [red_0]))) == "<red0>[cb]</red0>"
 }
 
+test "changing case keeps each character's very annotations" {
+  text =
+    concat([wrapped("ß", [red_0]), wrapped("İ", [red_1, bold_0]), wrapped("Σ", [bold_0, red_1])])
+  expect markup_with_ids(text.upper())
+    == "<red0>[SS]<bold0>[İ]</bold0></red0><bold0><red1>[Σ]</red1></bold0>"
+  expect markup_with_ids(text.lower())
+    == "<red0>[ß]<bold0>[i\u{307}]</bold0></red0><bold0><red1>[ς]</red1></bold0>"
+}
+
 test "from_events lets an equal annotation close one, and keeps the one that opened" (
   letters: Letters,
   id: Id,
@@ -265,6 +275,15 @@ test "tagging a range doesn't break an annotation that isn't equal to itself" {
 
   edited = text.unannotate(number => number == 2.0, Range(1, 2)) else panic("the range is valid")
   expect markup_by(edited, number => "{number}") == "<NaN><2>[a]</2>[b]<2>[c]</2></NaN>"
+}
+
+test "changing case neither breaks nor joins annotations that aren't equal to themselves" {
+  first = concat([wrapped("ß", [1.0]), wrapped("A", [2.0])]).annotate(0.0 / 0.0)
+  text = concat([first, wrapped("b", [0.0 / 0.0])])
+  expect markup_by(text.upper(), number => "{number}")
+    == "<NaN><1>[SS]</1><2>[A]</2></NaN><NaN>[B]</NaN>"
+  expect markup_by(text.lower(), number => "{number}")
+    == "<NaN><1>[ß]</1><2>[a]</2></NaN><NaN>[b]</NaN>"
 }
 
 // Equal annotations that touch become one, which would hide a needless break from the other tests.
