@@ -91,6 +91,9 @@ type Call =
   | deep_annotate_overlap
   | deep_unannotate
   | deep_unannotate_range
+  | deep_upper
+  | deep_lower
+  | deep_lower_sigmas
   | wide_join
   | wide_render
   | wide_from_events
@@ -106,6 +109,8 @@ type Call =
   | wide_annotate_words
   | wide_annotate_deeply
   | wide_unannotate
+  | wide_upper
+  | wide_lower
 
 // Makes the call, and returns whether its answer was right.
 fn Samples.check(self, call: Call) -> Bool {
@@ -195,6 +200,15 @@ fn Samples.check(self, call: Call) -> Bool {
       edited = @deep.unannotate(level => level == 0, Range(middle, middle + 1))
       edited?.spans().size == 3 * size - 2
     }
+    :deep_upper => @deep.upper() == staircase(size, "AB", "", "C")
+    :deep_lower =>
+      staircase(size, "AB", "", "\u{130}").lower() == staircase(size, "ab", "", "i\u{307}")
+
+    // Only the last Σ ends the word, and that shows only after all of the accents.
+    :deep_lower_sigmas => {
+      lower = staircase(size, "Σ", "Σ", "\u{301}").lower()
+      lower == staircase(size, "σ", "ς", "\u{301}")
+    }
 
     :wide_join => join(@words, plain("\n")).plain.size == 5 * size - 1
     :wide_render => @wide.render().size == 4 * size - 1
@@ -216,6 +230,8 @@ fn Samples.check(self, call: Call) -> Bool {
       @wide.annotate_ranges(entries).spans().size == 2 * size
     }
     :wide_unannotate => @wide.unannotate(_ => true) == plain(@wide.plain)
+    :wide_upper => @wide.upper() == @wide.replace("word", plain("WORD"))
+    :wide_lower => @wide.upper().lower() == @wide
   }
 }
 
