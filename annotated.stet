@@ -10,6 +10,7 @@
 pub module
 
 import unicode
+import unicode/forms
 
 part casing
 part cutting
@@ -19,6 +20,7 @@ part layout
 part meaning
 part replacing
 part tagging
+part proofs/casing_lemmas
 part proofs/lemmas
 part proofs/tagging_lemmas
 

@@ -303,6 +303,35 @@ pub spec fn unpicked_layers<A: Equal + Copy + Owned>(
   unpicked_layers(layers[..layers.size - 1], is_picked) + [unpicked(last, is_picked)]
 }
 
+// What `unicode.upper` or `unicode.lower` gives, in the terms of that package's own claims.
+spec fn in_case(letter_case: LetterCase, plain: [u8]) -> [u8] {
+  match letter_case {
+    :upper => unicode.utf8_of_chars(forms.apply_mapping(:upper, utf8_chars(plain)))
+    :lower => unicode.lowered(plain)
+  }
+}
+
+// Where a position goes when a string changes case: to the end of what the text before it becomes.
+spec fn moved(letter_case: LetterCase, plain: [u8], position: Int) -> Int {
+  in_case(letter_case, plain.slice(0, position) else []).size
+}
+
+// Whether all that each character of `source` becomes has that character's annotations here.
+spec fn Annotated.has_layers_of(self, source: Annotated<A>, letter_case: LetterCase) -> Bool {
+  every start in 0..source.plain.size {
+    every at in 0..@plain.size {
+      if becomes(letter_case, source.plain, start, at) { @layers()[at] == source.layers()[start] }
+    }
+  }
+}
+
+// Whether a character starts at `start`, and the byte at `at` is part of what it becomes.
+spec fn becomes(letter_case: LetterCase, plain: [u8], start: Int, at: Int) -> Bool {
+  lead = plain.get(start) else return false
+  plain.is_boundary(start)
+    and moved(letter_case, plain, start) <= at < moved(letter_case, plain, start + utf8_width(lead))
+}
+
 // The strings of the parts, with `separator` between each one and the next.
 pub spec fn joined_plain<A: Equal + Copy + Owned>(parts: [Annotated<A>], separator: [u8]) -> [u8] {
   last = parts.last() else return []

@@ -75,6 +75,7 @@ pub fn make_each_edit(
   _ = (text.pad_start(start, fill), text.pad_end(start, fill), text.center(start, fill))
   _ = (text.truncate(start, part), text.fit(start, part), text.width(), text.find(part))
   _ = (text.find_all(part), text.spans(), text.unannotate(tag => picked.has(tag), range))
+  _ = (text.upper(), text.lower())
   _ = Annotated<Text>.from_events(events) catch _ {}
   _ = text.slices(ranges) catch _ {}
   _ = text.annotate_ranges(entries, innermost) catch _ {}
