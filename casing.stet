@@ -9,6 +9,7 @@ part of annotated
 pub fn Annotated.upper(self) -> Annotated<A> {
   claim result.plain == unicode.upper(@plain)
   claim result.has_layers_of(self, :upper)
+  claim are_moved_spans(result.spans(), @spans(), :upper, @plain)
 
   @converted(:upper)
 }
@@ -18,6 +19,7 @@ pub fn Annotated.upper(self) -> Annotated<A> {
 pub fn Annotated.lower(self) -> Annotated<A> {
   claim result.plain == unicode.lower(@plain)
   claim result.has_layers_of(self, :lower)
+  claim are_moved_spans(result.spans(), @spans(), :lower, @plain)
 
   @converted(:lower)
 }
@@ -41,8 +43,8 @@ fn LetterCase.convert(self, plain: Str) -> Text {
 // runs. A run is converted alone just to measure it, which works because σ and ς are the same size.
 fn Annotated.converted(self, letter_case: LetterCase) -> Annotated<A> {
   claim result.plain == letter_case.convert(@plain)
-  claim result.runs.size == @runs.size and are_moved(result.runs, self, letter_case)
   claim result.has_layers_of(self, letter_case)
+  claim are_moved_spans(result.spans(), @spans(), letter_case, @plain)
 
   plain = letter_case.convert(@plain)
   var converted = Annotated<A>.new()
@@ -60,5 +62,6 @@ fn Annotated.converted(self, letter_case: LetterCase) -> Annotated<A> {
   }
 
   proof moved_runs_have_layers(converted, self, letter_case)
+  proof moved_runs_have_listing(converted, self, letter_case, @runs.size)
   converted
 }

@@ -325,6 +325,22 @@ spec fn Annotated.has_layers_of(self, source: Annotated<A>, letter_case: LetterC
   }
 }
 
+// Whether `after` has the same annotations as `before`, in the same order and at the same depths,
+// each on just what its own characters of `plain` become.
+spec fn are_moved_spans<A: Equal + Copy + Owned>(
+  after: [Span<A>],
+  before: [Span<A>],
+  letter_case: LetterCase,
+  plain: [u8],
+) -> Bool {
+  after.size == before.size and every i, span in before {
+    after[i].annotation == span.annotation
+      and after[i].depth == span.depth
+      and after[i].range.start == moved(letter_case, plain, span.range.start)
+      and after[i].range.end == moved(letter_case, plain, span.range.end)
+  }
+}
+
 // Whether a character starts at `start`, and the byte at `at` is part of what it becomes.
 spec fn becomes(letter_case: LetterCase, plain: [u8], start: Int, at: Int) -> Bool {
   lead = plain.get(start) else return false

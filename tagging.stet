@@ -27,6 +27,9 @@ pub fn Annotated.spans(self) -> List<Span<A>> {
   claim spans_nest(result) and have_their_depths(result)
   claim every span in result { @is_range(span.range.start, span.range.end) and @opens(span) }
 
+  // This lets a proof compare the spans of two texts whose runs are alike.
+  claim as_listed(result) == listing(@runs, @plain.size)
+
   // `open` holds indexes in `spans`. A span lasts to the end of the text until a run closes it.
   var spans = List<Span<A>>(), open = List<Size>()
   for index, run in @runs {
@@ -34,6 +37,7 @@ pub fn Annotated.spans(self) -> List<Span<A>> {
 
     invariant @is_listed(spans, open, done)
     invariant every span in spans { span.range.start < done }
+    invariant as_listed(spans) == listing(@runs[..index], @plain.size)
     invariant if index < @runs.size {
       annotations_over(spans, done) == open_after(@runs[..index])
         and open.size == open_after(@runs[..index]).size
@@ -44,6 +48,8 @@ pub fn Annotated.spans(self) -> List<Span<A>> {
       invariant every span in spans { span.range.start < run.start }
       invariant run.kept <= open.size <= open_after(@runs[..index]).size
       invariant annotations_over(spans, run.start) == open_after(@runs[..index])[..open.size]
+      invariant as_listed(spans)
+        == closed_at(listing(@runs[..index], @plain.size), open.size, run.start, @plain.size)
 
       spec before = spans
       spans[closed].range.end = run.start
@@ -54,6 +60,9 @@ pub fn Annotated.spans(self) -> List<Span<A>> {
       invariant @is_listed(spans, open, run.start) and open.size == run.kept + count
       invariant annotations_over(spans, run.start)
         == open_after(@runs[..index])[..run.kept] + run.opened[..count]
+      invariant as_listed(spans)
+        == closed_at(listing(@runs[..index], @plain.size), run.kept, run.start, @plain.size)
+          + opened_by(run, count, @plain.size)
 
       spec before = spans
       spec was_open = open

@@ -239,3 +239,33 @@ proof fn moved_runs_have_layers<A: Equal + Copy + Owned>(
     character_keeps_layer(text, source, letter_case, start, at)
   }
 }
+
+// The spans of the first `count` runs move with those runs.
+proof fn moved_runs_have_listing<A: Equal + Copy + Owned>(
+  text: Annotated<A>,
+  source: Annotated<A>,
+  letter_case: LetterCase,
+  count: Int,
+) {
+  spec before = listing(source.runs[..count], source.plain.size)
+  spec after = listing(text.runs[..count], text.plain.size)
+
+  require text.plain == in_case(letter_case, source.plain)
+  require text.runs.size == source.runs.size, are_moved(text.runs, source, letter_case)
+  require 0 <= count <= source.runs.size
+  decreases count
+
+  claim after.size == before.size
+  claim every i, span in before {
+    after[i].annotation == span.annotation
+      and after[i].depth == span.depth
+      and after[i].start == moved(letter_case, source.plain, span.start)
+      and after[i].end == moved(letter_case, source.plain, span.end)
+      and (after[i].end == text.plain.size) == (span.end == source.plain.size)
+  }
+
+  prove moved(letter_case, source.plain, source.plain.size) == text.plain.size
+  if count > 0 {
+    moved_runs_have_listing(text, source, letter_case, count - 1)
+  }
+}

@@ -532,3 +532,48 @@ proof fn stays_whole<A: Equal + Copy + Owned>(
 
   common_prefix_is_shared(path, layers[range.start..range.end])
 }
+
+// A Span whose numbers have no limits, so that a spec function can build one.
+spec data Listed<A: Equal + Copy + Owned> { annotation: A, start: Int, end: Int, depth: Int }
+
+spec fn as_listed<A: Equal + Copy + Owned>(spans: [Span<A>]) -> [Listed<A>] {
+  spans.map(span => Listed {
+    annotation: span.annotation,
+    start: span.range.start,
+    end: span.range.end,
+    depth: span.depth,
+  })
+}
+
+// What `spans` gives for these runs, in a text of this size.
+spec fn listing<A: Equal + Copy + Owned>(runs: [Run<A>], size: Int) -> [Listed<A>] {
+  last = runs.last() else return []
+  closed_at(listing(runs[..runs.size - 1], size), last.kept, last.start, size)
+    + opened_by(last, last.opened.size, size)
+}
+
+// The spans, with those that are open and aren't among the first `kept` ended at `position`.
+spec fn closed_at<A: Equal + Copy + Owned>(
+  spans: [Listed<A>],
+  kept: Int,
+  position: Int,
+  size: Int,
+) -> [Listed<A>] {
+  spans.map(span => if span.end == size and span.depth >= kept {
+    Listed { ..span, end: position }
+  } else {
+    span
+  })
+}
+
+// The first `count` spans that a run opens.
+spec fn opened_by<A: Equal + Copy + Owned>(run: Run<A>, count: Int, size: Int) -> [Listed<A>] {
+  require 0 <= count <= run.opened.size
+
+  range_list(0, count).map(i => Listed {
+    annotation: run.opened[i],
+    start: run.start,
+    end: size,
+    depth: run.kept + i,
+  })
+}
