@@ -67,9 +67,6 @@ proof fn lowered_sizes_add_up(context: [u8], before: [u8], after: [u8]) {
   if before.size > 0 {
     spec first = before[..utf8_width(before[0])]
     spec rest = before[first.size..]
-    utf8_chars_cut(before, first.size)
-    prove before == first + rest and before + after == first + (rest + after)
-    prove utf8_chars(first).size == 1
     context_keeps_size(first, rest)
     context_moves_on(context, first, rest + after)
     lowered_sizes_add_up(context, rest, after)
@@ -103,8 +100,6 @@ proof fn sizes_add_up(letter_case: LetterCase, plain: [u8], position: Int) {
   claim whole.size == before.size + in_case(letter_case, plain[position..]).size
   claim whole.is_boundary(before.size)
 
-  utf8_chars_cut(plain, position)
-  prove plain == plain[..position] + plain[position..]
   if letter_case == :upper {
     upper_joins(plain[..position], plain[position..])
   } else {
@@ -126,11 +121,7 @@ proof fn no_character_vanishes(letter_case: LetterCase, plain: [u8]) {
 
   claim (in_case(letter_case, plain).size == 0) == (plain.size == 0)
 
-  if letter_case == :upper and plain.size > 0 {
-    unicode.utf8_decodes_to_scalars(plain)
-    upper_is_not_empty(utf8_chars(plain)[0])
-    prove forms.apply_mapping(:upper, utf8_chars(plain)).size > 0
-  }
+  if letter_case == :upper and plain.size > 0 { upper_is_not_empty(utf8_chars(plain)[0]) }
 }
 
 // A range moves to a range of the converted string, of the size that it has if it's converted
@@ -146,12 +137,9 @@ proof fn range_is_moved(letter_case: LetterCase, plain: Str, start: Int, end: In
   claim in_case(letter_case, plain).is_boundary(from)
     and in_case(letter_case, plain).is_boundary(to)
 
-  utf8_chars_cut(plain, end)
   sizes_add_up(letter_case, plain, start)
   sizes_add_up(letter_case, plain, end)
   sizes_add_up(letter_case, plain.bytes[..end], start)
-  prove plain.bytes[..end][..start] == plain.bytes[..start]
-    and plain.bytes[..end][start..] == plain.bytes[start..end]
   no_character_vanishes(letter_case, plain.bytes[start..end])
 }
 

@@ -101,7 +101,6 @@ proof fn closing_keeps_listed<A: Equal + Copy + Owned>(
     == annotations_over(after, position) + [before[closed].annotation]
 
   prove closed < before.size and before[closed].range.end == text.plain.size
-  prove every at in 0..position { annotations_over(after, at) == annotations_over(before, at) }
 
   prove every i, span in after {
     span.depth == annotations_over(after[..i], span.range.start).size
