@@ -1,11 +1,11 @@
 // Changes annotated text to upper or lower case, as the package unicode does a string.
 //
-// What a character becomes has that character's annotations. It may have more or fewer bytes, so a
-// range that was taken before the conversion may not fit the result.
+// What a character becomes has that character's annotations, however many characters that is.
 
 part of annotated
 
-// Returns the text in upper case, by Unicode's full conversion, so that ß becomes SS.
+// Returns the text in upper case, by Unicode's full conversion, so that ß becomes SS. Its size may
+// change, so a range that was taken before the call may not fit the result.
 pub fn Annotated.upper(self) -> Annotated<A> {
   claim result.plain == unicode.upper(@plain)
   claim result.has_layers_of(self, :upper)
@@ -15,7 +15,7 @@ pub fn Annotated.upper(self) -> Annotated<A> {
 }
 
 // Returns the text in lower case, by Unicode's full conversion. A Σ that ends a word becomes ς,
-// whatever annotations the word crosses.
+// whatever annotations the word crosses. As with `upper`, an earlier range may not fit the result.
 pub fn Annotated.lower(self) -> Annotated<A> {
   claim result.plain == unicode.lower(@plain)
   claim result.has_layers_of(self, :lower)
