@@ -3,6 +3,7 @@ import ./model {
   Cell, Pattern, Symbol, Tag, expect_cells, inside, markup, offset_of, shared_tags, split_cells,
   string_of, tagged, text_of,
 }
+import ./samples { parsed }
 
 test "a replacement goes inside the annotations that enclose the whole match" {
   text = concat([tagged("in New", [:link, :bold]), tagged(" York now", [:link, :red])])
@@ -123,5 +124,26 @@ test "replace agrees with the model on every short text" {
       part,
       by,
     )
+  }
+}
+
+fn heron() -> Annotated<Text> { parsed("<S><NP>the <N>heron</N></NP> waits</S>") }
+
+fn in_capitals(text: Annotated<Text>, start: Int, end: Int) -> Annotated<Text> {
+  text.slice(start, end)?.upper() else panic("the range is valid")
+}
+
+test "an excerpt that's edited and put back has its tags once, however often that's done" {
+  (start, end, expected) = each(
+    (4, 9, "<S><NP>the <N>HERON</N></NP> waits</S>"),
+    (6, 12, "<S><NP>the <N>heRON</N></NP> WAits</S>"),
+  )
+
+  var text = heron()
+  for _ in 0..3 {
+    text =
+      text.replace_range(start, end, in_capitals(text, start, end)) else panic("the range is valid")
+    expect text.spans().size == 3
+    expect text == parsed(expected)
   }
 }
