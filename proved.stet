@@ -1,5 +1,7 @@
 // Laws about several calls. Users can't import this file, which is only here for its proofs.
-import ./annotated { Annotated, Entry, Event, Range, concat, join, matches_from }
+import ./annotated {
+  Annotated, Entry, Event, Range, concat, equal_means_same_content, join, matches_from,
+}
 
 // Cutting a text in two and rejoining it leaves every character with the same annotations in the
 // same order.
@@ -11,6 +13,16 @@ pub fn cut_and_rejoin(text: Annotated<Text>, position: Int) -> Annotated<Text>? 
 
   (before, after) = try text.split_at(position)
   concat([before, after])
+}
+
+// Cutting out a range and putting it back gives an equal text.
+pub fn cut_and_put_back(text: Annotated<Text>, start: Int, end: Int) -> Annotated<Text>? {
+  claim (result is not none) == text.is_range(start, end)
+  claim if result is some(restored) { restored == text }
+
+  restored = try text.replace_range(start, end, try text.slice(start, end))
+  proof equal_means_same_content(restored, text)
+  restored
 }
 
 // Putting `by` in each range that `find_all` gives is what `replace` does.
