@@ -20,6 +20,7 @@ None.
 - An annotation on no text is dropped, in every call. A corpus that marks a pause or a page break needs a character to carry the mark.
 - On each character, an annotation that's put on a range goes inside the old ones that reach outside that range, and outside the rest. If the caller asks for innermost, it goes inside them all. Of two new ones the wider is outside, or if their ranges are the same, the earlier.
 - Putting annotations on fails at the first entry whose range `slice` would refuse, even if it's empty. Otherwise it fails if two entries overlap and neither contains the other, and names the lower index first. Entries that only touch don't overlap.
+- A replacement goes in as it is only if the caller asks. That's never guessed, since a phrase can really lie inside an equal one.
 - Taking annotations off a range leaves them on the characters outside it. A bad range gives none.
 - Listing, putting on, taking off, finding every match and cutting many excerpts each take linear time in what they read and return, apart from sorting the ranges.
 - In the time for putting annotations on, a new annotation counts once for each piece that it's broken into, even if equal annotations then join the pieces up.

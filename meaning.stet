@@ -21,7 +21,7 @@ pub spec fn Annotated.is_excerpt_of(self, source: Annotated<A>, start: Int) -> B
   @is_range_of(source, start, start + @plain.size)
 }
 
-// Whether this text is `source` with `by` in place of start..end.
+// Whether this text is `source` with `by` in place of start..end, inside what enclosed that.
 pub spec fn Annotated.is_splice_of(
   self,
   source: Annotated<A>,
@@ -29,11 +29,23 @@ pub spec fn Annotated.is_splice_of(
   end: Int,
   by: Annotated<A>,
 ) -> Bool {
+  @is_edit_of(source, start, end, by, false)
+}
+
+// The same, where `by` may go in as it is.
+pub spec fn Annotated.is_edit_of(
+  self,
+  source: Annotated<A>,
+  start: Int,
+  end: Int,
+  by: Annotated<A>,
+  as_is: Bool,
+) -> Bool {
   before = source.layers()
   0 <= start <= end <= source.plain.size
     and @plain == source.plain.bytes[..start] + by.plain.bytes + source.plain.bytes[end..]
     and @layers()
-      == before[..start] + nested(enclosing(before, start, end), by.layers()) + before[end..]
+      == before[..start] + nested(taken_on(before, start, end, as_is), by.layers()) + before[end..]
 }
 
 // Whether this text has `source` at `start`, and no annotations on either side of it.
@@ -88,6 +100,18 @@ pub spec fn Annotated.is_first_bad(self, ranges: [Range], index: Int) -> Bool {
   0 <= index < ranges.size
     and not @is_range(ranges[index].start, ranges[index].end)
     and every i in 0..index { @is_range(ranges[i].start, ranges[i].end) }
+}
+
+// The annotations that a replacement for a range goes inside.
+pub spec fn taken_on<A: Equal + Copy + Owned>(
+  layers: [[A]],
+  start: Int,
+  end: Int,
+  as_is: Bool,
+) -> [A] {
+  require 0 <= start <= end <= layers.size
+
+  if as_is { [] } else { enclosing(layers, start, end) }
 }
 
 // The annotations that enclose a range, or if it's empty, the bytes on both sides of it.

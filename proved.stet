@@ -15,12 +15,12 @@ pub fn cut_and_rejoin(text: Annotated<Text>, position: Int) -> Annotated<Text>? 
   concat([before, after])
 }
 
-// Cutting out a range and putting it back gives an equal text.
+// Cutting out a range and putting it back as it is gives an equal text.
 pub fn cut_and_put_back(text: Annotated<Text>, start: Int, end: Int) -> Annotated<Text>? {
   claim (result is not none) == text.is_range(start, end)
   claim if result is some(restored) { restored == text }
 
-  restored = try text.replace_range(start, end, try text.slice(start, end))
+  restored = try text.replace_range(start, end, try text.slice(start, end), as_is: true)
   proof equal_means_same_content(restored, text)
   restored
 }
@@ -70,6 +70,7 @@ pub fn make_each_edit(
   picked: [Text],
   entries: [Entry<Text>],
   innermost: Bool,
+  as_is: Bool,
 ) {
   claim never panics
   claim terminates
@@ -83,7 +84,7 @@ pub fn make_each_edit(
   _ = (text.slice(start, end), text.split_at(start), text.split(part), text.lines())
   _ = (text.trim(), text.trim_start(), text.trim_end())
   _ = (text.replace(part, other), text.replace_first(part, other))
-  _ = (text.replace_range(start, end, other), text.render())
+  _ = (text.replace_range(start, end, other, as_is), text.render())
   _ = (text.pad_start(start, fill), text.pad_end(start, fill), text.center(start, fill))
   _ = (text.truncate(start, part), text.fit(start, part), text.width(), text.find(part))
   _ = (text.find_all(part), text.spans(), text.unannotate(tag => picked.has(tag), range))

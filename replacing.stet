@@ -2,6 +2,7 @@
 //
 // A replacement keeps its own annotations, and goes inside those that enclose all of the text that
 // it replaces. So an annotation never spreads over text that stands for something it didn't cover.
+// One that goes in as it is has only its own.
 
 part of annotated
 
@@ -48,20 +49,35 @@ pub fn Annotated.replace_first(self, part: Str, by: Annotated<A>) -> Annotated<A
 // Replaces the text from byte offset `start` up to `end`, or returns none if `slice` would refuse
 // that range. If the range is empty, this inserts `by`, inside the annotations that carry on from
 // the character before it to the one after.
-pub fn Annotated.replace_range(self, start: Int, end: Int, by: Annotated<A>) -> Annotated<A>? {
+//
+// With `as_is`, the characters of `by` have only their own annotations. That's how to put back an
+// excerpt, which already has those that were around it.
+pub fn Annotated.replace_range(
+  self,
+  start: Int,
+  end: Int,
+  by: Annotated<A>,
+  as_is: Bool = false,
+) -> Annotated<A>? {
   claim (result is not none) == (@plain.slice(start, end) is not none)
-  claim if result is some(edited) { edited.is_splice_of(self, start, end, by) }
+  claim if result is some(edited) { edited.is_edit_of(self, start, end, by, as_is) }
 
   if @plain.slice(start, end) is none { return none }
-  @splice(start, end, by)
+  @splice(start, end, by, as_is)
 }
 
-inline fn Annotated.splice(self, start: Int, end: Int, by: Annotated<A>) -> Annotated<A> {
-  claim if @is_range(start, end) { result.is_splice_of(self, start, end, by) }
+inline fn Annotated.splice(
+  self,
+  start: Int,
+  end: Int,
+  by: Annotated<A>,
+  as_is: Bool = false,
+) -> Annotated<A> {
+  claim if @is_range(start, end) { result.is_edit_of(self, start, end, by, as_is) }
 
   var reader = Reader<A> {}
   var spliced = @excerpt(edit reader, 0, start)
-  spliced.append_replacement(self, edit reader, start, end, by)
+  spliced.append_replacement(self, edit reader, start, end, by, as_is)
   spliced.append_range(self, edit reader, end, @plain.size)
   spliced
 }
@@ -74,18 +90,20 @@ inline fn Annotated.append_replacement(
   start: Int,
   end: Int,
   by: Annotated<A>,
+  as_is: Bool = false,
 ) {
   spec is_ready =
     source.is_range(start, end) and (old reader).can_continue(old self, source.runs, start)
   claim @plain == old @plain + by.plain
   claim if is_ready { reader.can_continue(self, source.runs, end) }
   claim if is_ready {
-    @layers() == (old self).layers() + nested(enclosing(source.layers(), start, end), by.layers())
+    @layers()
+      == (old self).layers() + nested(taken_on(source.layers(), start, end, as_is), by.layers())
   }
 
   if by.plain.is_empty() { return }
   reader.seek(source.runs, start)
-  depth = source.enclosing_depth(reader, start, end)
+  depth = if as_is { 0 } else { source.enclosing_depth(reader, start, end) }
   kept = min(reader.written, depth)
   @append_inside(kept, reader.open[kept..depth], by)
   reader.written = depth

@@ -57,7 +57,7 @@ fn every_edit<A: Equal + Copy + Owned>(
     if text.split_at(start) is some((before, after)) { results.push(concat([after, before])) }
     for end in start..=start + 3 {
       if text.slice(start, end) is some(excerpt) { results.push(excerpt) }
-      if text.replace_range(start, end, other) is some(edited) { results.push(edited) }
+      results += [false, true].filter_map(as_is => text.replace_range(start, end, other, as_is))
     }
   }
 

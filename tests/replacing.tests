@@ -78,9 +78,12 @@ test "replace_range changes just its range" (
   middle: List<Cell>,
   after: List<Cell>,
   by: List<Cell>,
+  as_is: Bool,
 ) {
   cells = before + middle + after
-  enclosing = if not middle.is_empty() {
+  enclosing: List<Tag> = if as_is {
+    []
+  } else if not middle.is_empty() {
     shared_tags(middle)
   } else if before.last() is some(previous) and after.first() is some(next) {
     shared_tags([previous, next])
@@ -90,7 +93,8 @@ test "replace_range changes just its range" (
 
   start = offset_of(cells, before.size)
   end = offset_of(cells, before.size + middle.size)
-  replaced = text_of(cells).replace_range(start, end, text_of(by)) else panic("the range is valid")
+  replaced =
+    text_of(cells).replace_range(start, end, text_of(by), as_is) else panic("the range is valid")
   expect_cells(replaced, before + inside(enclosing, by) + after)
 }
 
@@ -109,7 +113,7 @@ test "an insertion takes on the annotations that carry on across it" {
 
 test "replace_range refuses the ranges that slice refuses" {
   (start, end) = each((-1, 0), (1, 0), (0, 2), (2, 4), (0, 5), (Int.min_value(), Int.max_value()))
-  expect tagged("a日", [:red]).replace_range(start, end, tagged("b", [])) is none
+  expect tagged("a日", [:red]).replace_range(start, end, tagged("b", []), each(false, true)) is none
 }
 
 // Generated texts seldom have long shared tags, so this tries every small one.
@@ -133,7 +137,7 @@ fn in_capitals(text: Annotated<Text>, start: Int, end: Int) -> Annotated<Text> {
   text.slice(start, end)?.upper() else panic("the range is valid")
 }
 
-test "an excerpt that's edited and put back has its tags once, however often that's done" {
+test "an excerpt that's edited and put back as it is has its tags once, however often" {
   (start, end, expected) = each(
     (4, 9, "<S><NP>the <N>HERON</N></NP> waits</S>"),
     (6, 12, "<S><NP>the <N>heRON</N></NP> WAits</S>"),
@@ -141,9 +145,16 @@ test "an excerpt that's edited and put back has its tags once, however often tha
 
   var text = heron()
   for _ in 0..3 {
-    text =
-      text.replace_range(start, end, in_capitals(text, start, end)) else panic("the range is valid")
+    text = text.replace_range(start, end, in_capitals(text, start, end), as_is: true)
+      else panic("the range is valid")
     expect text.spans().size == 3
     expect text == parsed(expected)
   }
+}
+
+test "a replacement only goes in as it is if the caller asks" {
+  expect heron().replace_range(4, 9, in_capitals(heron(), 4, 9))
+    == parsed("<S><NP>the <N><S><NP><N>HERON</N></NP></S></N></NP> waits</S>")
+  expect heron().replace_range(4, 9, parsed("egret"), as_is: true)
+    == parsed("<S><NP>the </NP></S>egret<S> waits</S>")
 }
