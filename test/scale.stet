@@ -54,6 +54,22 @@ fn marks_on(ranges: [Range]) -> List<Entry<Int>> {
   ranges.map(range => Entry { annotation: -1, range })
 }
 
+// Puts `by(index)` in each range. The ranges are in order.
+fn replace_each(
+  text: Annotated<Int>,
+  ranges: [Range],
+  by: fn(Int) -> Annotated<Int>,
+  as_is: Bool = false,
+) -> Annotated<Int> {
+  var replaced = copy text
+  for index, range in reverse ranges {
+    replaced = replaced.replace_range(range.start, range.end, by(index), as_is)
+      else panic("the range is valid")
+  }
+
+  replaced
+}
+
 type Call =
   | deep_render
   | deep_from_events
@@ -75,6 +91,13 @@ type Call =
   | deep_replace_first
   | deep_replace_range
   | deep_insert
+  | deep_replace_each
+  | deep_replace_each_across_runs
+  | deep_replace_each_as_is
+  | deep_delete_each_as_is
+  | deep_insert_between_runs
+  | deep_insert_in_one_place
+  | deep_insert_in_one_place_as_is
   | deep_truncate
   | deep_fit
   | deep_pad_start
@@ -104,6 +127,8 @@ type Call =
   | wide_replace
   | wide_replace_first
   | wide_replace_range
+  | wide_replace_each
+  | wide_put_back
   | wide_fit
   | wide_slices
   | wide_annotate_words
@@ -155,6 +180,36 @@ fn Samples.check(self, call: Call) -> Bool {
     }
     :deep_insert => {
       @deep.replace_range(middle, middle, @deep)?.annotations_at(2 * middle)?.size == 2 * size
+    }
+
+    :deep_replace_each => {
+      replaced = replace_each(@deep, @deep.find_all("a"), index => plain("x").annotate(-index))
+      replaced.spans().size == 2 * size
+    }
+    :deep_replace_each_across_runs => {
+      replace_each(@deep, @deep.find_all("ba"), _ => plain("-")) == @deep.replace("ba", plain("-"))
+    }
+
+    // Each of these would be quadratic if it reopened the nesting after every replacement.
+    :deep_replace_each_as_is => {
+      replace_each(@deep, @deep.find_all("ab"), index => @words[index], as_is: true)
+        == concat(@words + [staircase(size, "", "", "c")])
+    }
+    :deep_delete_each_as_is => {
+      replace_each(@deep, @deep.find_all("a"), _ => plain(""), as_is: true)
+        == staircase(size, "b", "", "c")
+    }
+    :deep_insert_between_runs => {
+      ranges = List.filled_by(size, index => Range(2 * index + 2, 2 * index + 2))
+      replace_each(@deep, ranges, _ => plain("-")) == staircase(size, "ab-", "", "c")
+    }
+    :deep_insert_in_one_place => {
+      replace_each(@deep, List.filled(size, Range(middle, middle)), _ => plain("-"))
+        == staircase(size, "ab", "-".repeat(size), "c")
+    }
+    :deep_insert_in_one_place_as_is => {
+      ranges = List.filled(size, Range(middle, middle))
+      replace_each(@deep, ranges, _ => plain("-"), as_is: true).spans().size == 2 * size
     }
 
     :deep_truncate => @deep.truncate(middle).width() == middle
@@ -220,6 +275,12 @@ fn Samples.check(self, call: Call) -> Bool {
     :wide_replace => @wide.replace("\n", plain("")) == concat(@words)
     :wide_replace_first => @wide.replace_first("\n", @wide).render().size == 8 * size - 6
     :wide_replace_range => @wide.replace_range(0, 5 * size - 5, plain("")) == @words.last()
+    :wide_replace_each => {
+      replace_each(@wide, @wide.find_all("word"), index => @words[index]).spans().size == 2 * size
+    }
+    :wide_put_back => {
+      replace_each(@wide, @wide.find_all("word"), index => @words[index], as_is: true) == @wide
+    }
     :wide_fit => @wide.fit(middle).width() == middle
     :wide_slices => @wide.slices(@wide.find_all("word").reversed()) == @words.reversed()
     :wide_annotate_words => {
