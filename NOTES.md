@@ -14,6 +14,8 @@ None.
 8. If I list a text's annotations and put them on its stripped string, I get an equal text, provided that each annotation equals itself.
 9. Changing case never adds, drops or breaks an annotation. Listing the result gives the same annotations, in the same order and at the same depths.
 10. After a change of case, each annotation covers just what its own characters became.
+11. If I cut out any ranges that don't overlap, and put each back in its place as it is, I get an equal text, provided that each annotation equals itself.
+12. Replacing many ranges gives the string that the same edits give on the stripped text, and every character that's kept has the annotations that it had.
 
 ## Other rules
 - Equal annotations that touch become one, in every call. That's what heals a cut when its halves are rejoined. So two neighboring words that are both tagged `noun`, with nothing between them, render as one noun, unless each tag has an id.
@@ -22,7 +24,7 @@ None.
 - Putting annotations on fails at the first entry whose range `slice` would refuse, even if it's empty. Otherwise it fails if two entries overlap and neither contains the other, and names the lower index first. Entries that only touch don't overlap.
 - A replacement goes in as it is only if the caller asks. That's never guessed, since a phrase can really lie inside an equal one.
 - Taking annotations off a range leaves them on the characters outside it. A bad range gives none.
-- Listing, putting on, taking off, finding every match and cutting many excerpts each take linear time in what they read and return, apart from sorting the ranges.
+- Listing, putting on, taking off, finding every match, cutting many excerpts and replacing many ranges each take linear time in what they read and return, apart from sorting the ranges.
 - In the time for putting annotations on, a new annotation counts once for each piece that it's broken into, even if equal annotations then join the pieces up.
 - Upper and lower case are Unicode's full conversions, with no language's special rules, and nothing is normalized. Neither can fail, and each takes linear time in the text and its annotations. The annotations themselves aren't converted.
 - Whether a Σ ends a word, and so becomes ς in lower case, goes by the whole stripped string (rule 1). The edge of an annotation doesn't end a word.

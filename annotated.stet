@@ -19,6 +19,7 @@ part interleaving
 part layout
 part meaning
 part replacing
+part replacing_ranges
 part tagging
 part proofs/casing_lemmas
 part proofs/lemmas

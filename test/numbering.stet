@@ -1,6 +1,6 @@
 // Gives each of 200,000 matches its own replacement, in a styled log and then in a text that's
 // 200,000 annotations deep.
-import annotated { Annotated, Entry, Range, concat }
+import annotated { Annotated, Entry, Range, Replacement, concat }
 
 const copies = 200_000
 
@@ -21,13 +21,12 @@ fn timed_replace<A: Equal + Copy + Owned>(
   string_for: fn(Int) -> Text,
 ) -> Annotated<A> {
   started = Clock.monotonic()
-  var replaced = copy text
-  for index, range in reverse text.find_all(part) {
-    by = Annotated<A>(string_for(index + 1))
-    replaced = replaced.replace_range(range.start, range.end, by) else panic("a match is valid")
-    if Clock.monotonic() - started > time_limit { break }
+  var replacements = List<Replacement<A>>()
+  for index, range in text.find_all(part) {
+    replacements.push(Replacement { range, by: Annotated<A>(string_for(index + 1)) })
   }
 
+  replaced = text.replace_ranges(replacements)
   elapsed = Clock.monotonic() - started
   Console.print("{name}: {elapsed.ms()} ms")
   if elapsed > time_limit { fail Failed { why: "the {name} took too long" } }

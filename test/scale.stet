@@ -1,6 +1,6 @@
 // Runs each call on texts so large that quadratic work would take minutes or hours, and checks its
 // answer. growth.py counts the work of the same calls.
-import annotated { Annotated, Entry, Event, Overlap, Range, concat, join }
+import annotated { Annotated, Entry, Event, Overlap, Range, Replacement, concat, join }
 
 const full_size = 500_000
 
@@ -54,20 +54,16 @@ fn marks_on(ranges: [Range]) -> List<Entry<Int>> {
   ranges.map(range => Entry { annotation: -1, range })
 }
 
-// Puts `by(index)` in each range. The ranges are in order.
+// Puts `by(index)` in each range.
 fn replace_each(
   text: Annotated<Int>,
   ranges: [Range],
   by: fn(Int) -> Annotated<Int>,
   as_is: Bool = false,
 ) -> Annotated<Int> {
-  var replaced = copy text
-  for index, range in reverse ranges {
-    replaced = replaced.replace_range(range.start, range.end, by(index), as_is)
-      else panic("the range is valid")
-  }
-
-  replaced
+  replacements =
+    List.filled_by(ranges.size, index => Replacement { range: ranges[index], by: by(index) })
+  text.replace_ranges(replacements, as_is)
 }
 
 type Call =

@@ -3,7 +3,7 @@ import ./model {
   Cell, Pattern, Symbol, Tag, expect_cells, inside, markup, offset_of, shared_tags, split_cells,
   string_of, tagged, text_of,
 }
-import ./samples { parsed }
+import ./samples { heron, in_capitals, parsed }
 
 test "a replacement goes inside the annotations that enclose the whole match" {
   text = concat([tagged("in New", [:link, :bold]), tagged(" York now", [:link, :red])])
@@ -129,12 +129,6 @@ test "replace agrees with the model on every short text" {
       by,
     )
   }
-}
-
-fn heron() -> Annotated<Text> { parsed("<S><NP>the <N>heron</N></NP> waits</S>") }
-
-fn in_capitals(text: Annotated<Text>, start: Int, end: Int) -> Annotated<Text> {
-  text.slice(start, end)?.upper() else panic("the range is valid")
 }
 
 test "an excerpt that's edited and put back as it is has its tags once, however often" {

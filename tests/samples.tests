@@ -20,3 +20,9 @@ pub fn parsed(markup: Str) -> Annotated<Text> {
 pub fn sentence() -> Annotated<Text> { parsed("<S><D>the</D> <N>café</N> <V>shut</V></S>") }
 
 pub fn log_line() -> Annotated<Text> { parsed("<red><b>error:</b> disk</red> error") }
+
+pub fn heron() -> Annotated<Text> { parsed("<S><NP>the <N>heron</N></NP> waits</S>") }
+
+pub fn in_capitals(text: Annotated<Text>, start: Int, end: Int) -> Annotated<Text> {
+  text.slice(start, end)?.upper() else panic("the range is valid")
+}

@@ -1,0 +1,70 @@
+// Replaces many ranges of a text in one pass, each by its own replacement.
+
+part of annotated
+
+// A text to put in place of a range.
+pub data Replacement<A: Equal + Copy + Owned> { range: Range, by: Annotated<A> }
+
+// The ranges at these indexes share a character, or one is empty and lies strictly inside the
+// other. The lower index is first. Unlike in an Overlap, one may contain the other.
+pub data Clash { first: Size, second: Size }
+
+Clash is Shown {
+  fn text(self) -> Text {
+    "ranges {@first} and {@second} overlap, so they can't both be replaced"
+  }
+}
+
+// Returns a copy that has each replacement in place of its range. The ranges are all positions in
+// this text, and may touch and come in any order. Each replacement gets the annotations that
+// `replace_range` would give it, with the same `as_is`.
+//
+// Insertions at one position go in the list's order, after the replacement of a range that ends
+// there, and before that of one that starts there.
+pub fn Annotated.replace_ranges(
+  self,
+  replacements: [Replacement<A>],
+  as_is: Bool = false,
+) -> Annotated<A> fails BadRange | Clash {
+  if replacements.find_where(replacement => not @can_slice(replacement.range)) is some(index) {
+    fail BadRange { index }
+  }
+
+  order = replacing_order(replacements)
+  if find_clash(replacements, order) is some(clash) { fail clash }
+
+  var replaced = Annotated<A>.new(), reader = Reader<A> {}, copied = 0
+  for index in order {
+    Replacement { range, by } = replacements[index]
+    replaced.append_range(self, edit reader, copied, range.start)
+    replaced.append_replacement(self, edit reader, range.start, range.end, by, as_is)
+    copied = range.end
+  }
+
+  replaced.append_range(self, edit reader, copied, @plain.size)
+  replaced
+}
+
+// Returns the replacements' indexes in the order that they go in. Ties stay in the list's order.
+fn replacing_order<A: Equal + Copy + Owned>(replacements: [Replacement<A>]) -> List<Int> {
+  replacements.sorted_indexes((first, second) => first.range.is_replaced_before(second.range))
+}
+
+fn Range.is_replaced_before(self, other: Range) -> Bool {
+  @start < other.start or (@start == other.start and @end < other.end)
+}
+
+// Returns two ranges that clash, if there are any. If any do, so do two neighbors in `order`.
+inline fn find_clash<A: Equal + Copy + Owned>(
+  replacements: [Replacement<A>],
+  order: [Int],
+) -> Clash? {
+  for place in 1..order.size {
+    (earlier, later) = (order[place - 1], order[place])
+    if replacements[later].range.start < replacements[earlier].range.end {
+      return Clash { first: min(earlier, later), second: max(earlier, later) }
+    }
+  }
+
+  none
+}
