@@ -13,7 +13,7 @@ stet add "$package" local/annotated
 
 # A release only looks at the code that it builds, so this makes every call.
 cat > src/main.stet <<'END'
-import local/annotated { Annotated, Entry, Range, concat, join }
+import local/annotated { Annotated, Entry, Range, Replacement, concat, join }
 
 type Element { name: Text }
 
@@ -61,6 +61,10 @@ fn main() {
   bare = text.unannotate(tag => tag == upper, Range(1, 2)) else panic("the range is valid")
   print([text.annotate_ranges(hits), bare] + text.slices(text.spans().map(span => span.range)))
   print([text.upper(), element("B", "É").lower()])
+
+  restored = text.replace_range(at, at + 2, excerpt, as_is: true) else panic("the range is valid")
+  edits = [Range(3, 4), Range(1, 2)].map(range => Replacement { range, by: element("EM", "x") })
+  print([restored, text.replace_ranges(edits), text.replace_ranges(edits, as_is: true)])
 }
 END
 
@@ -73,6 +77,7 @@ cat > expected <<'END'
 true 5 1
 <em> a<u>b</u></em><u>c</u> |<em> </em>a<em>b</em>c |<em> ab</em>|
 <em> AB</em>C |<B>é</B>|
+<em> ab</em>c |<em> <EM>x</EM>bx</em> |<em> xbx</em> |
 END
 
 stet release -o "$work/out/user"

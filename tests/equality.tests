@@ -1,5 +1,5 @@
 // Annotations that have their own `equals`. The proofs don't cover those, so each call is tried.
-import annotated { Annotated, Entry, Event, Overlap, Range, concat, join }
+import annotated { Annotated, Entry, Event, Overlap, Range, Replacement, concat, join }
 import ./model { Pattern, Stretch, Symbol, Tag, string_of }
 
 type Id = Int where 0 <= it <= 2
@@ -93,6 +93,11 @@ fn every_range_edit<A: Equal + Copy + Owned>(
       results.push(text.annotate_ranges([Entry { annotation, range }], innermost))
     }
   }
+
+  // Each match is replaced, and has an insertion before it.
+  places = text.find_all(part).flat_map(range => [range, Range(range.start, range.start)])
+  replacements = places.map(range => Replacement { range, by: wrapped("x", [annotation]) })
+  results += [false, true].map(as_is => text.replace_ranges(replacements, as_is))
 
   results + ranges.filter_map(range => text.unannotate(other => other == annotation, range))
 }
@@ -217,6 +222,27 @@ test "the calls that take ranges keep each character's very annotations" (drawn:
   }
 }
 
+test "many replacements each get the very annotations that one would" (
+  drawn: Letters,
+  choices: [Letters?; 6],
+  as_is: Bool,
+) {
+  (text, letters) = (with_marks(drawn), merged(drawn))
+  var replacements = List<Replacement<Mark>>(), expected = List<Letter>()
+  for index, letter in letters {
+    if choices[index] is some(by) {
+      range = Range(offset_of(letters, index), offset_of(letters, index + 1))
+      replacements.insert(0, Replacement { range, by: with_marks(by) })
+      outer: List<Mark> = if as_is { [] } else { letter.marks }
+      expected += merged(by).map(inner => Letter { ..inner, marks: outer + inner.marks })
+    } else {
+      expected.push(letter)
+    }
+  }
+
+  expect_letters(text.replace_ranges(replacements, as_is), expected)
+}
+
 const red_0 = Mark { tag: :red, id: 0 }
 const red_1 = Mark { tag: :red, id: 1 }
 const bold_0 = Mark { tag: :bold, id: 0 }
@@ -227,6 +253,13 @@ test "when an edit makes equal annotations meet, the earlier is kept" {
   expect markup_with_ids(text.replace("-", Annotated<Mark>())) == "<red0>[ab]</red0>"
   expect markup_with_ids(text.replace("a-", Annotated<Mark>())) == "<red1>[b]</red1>"
   expect markup_with_ids(text.replace("a-", wrapped("c", [red_0]))) == "<red0>[cb]</red0>"
+}
+
+test "a replacement that goes in as it is joins equal annotations, and the earlier is kept" {
+  (text, by) = (wrapped("abc", [red_0]), wrapped("x", [red_1]))
+  (start, expected) = each((0, "<red1>[xbc]</red1>"), (1, "<red0>[axc]</red0>"))
+  edited = text.replace_range(start, start + 1, by, as_is: true) else panic("the range is valid")
+  expect markup_with_ids(edited) == expected
 }
 
 test "changing case keeps each character's very annotations" {
@@ -275,6 +308,17 @@ test "tagging a range doesn't break an annotation that isn't equal to itself" {
 
   edited = text.unannotate(number => number == 2.0, Range(1, 2)) else panic("the range is valid")
   expect markup_by(edited, number => "{number}") == "<NaN><2>[a]</2>[b]<2>[c]</2></NaN>"
+}
+
+test "replacing many ranges doesn't break an annotation that isn't equal to itself" {
+  text = wrapped("abc", [0.0 / 0.0])
+  ranges = [Range(0, 1), Range(1, 1), Range(1, 2)]
+  dashes = text.replace_ranges(ranges.map(range => Replacement { range, by: Annotated<F64>("-") }))
+  expect markup_by(dashes, number => "{number}") == "<NaN>[---c]</NaN>"
+
+  deletion = Replacement { range: Range(1, 2), by: Annotated<F64>() }
+  expect markup_by(text.replace_ranges([deletion], as_is: true), number => "{number}")
+    == "<NaN>[ac]</NaN>"
 }
 
 test "changing case neither breaks nor joins annotations that aren't equal to themselves" {
