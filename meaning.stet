@@ -307,6 +307,78 @@ pub spec fn is_subsequence<A: Equal>(part: [A], whole: [A]) -> Bool {
     or (wanted == last and is_subsequence(part[..part.size - 1], whole[..whole.size - 1]))
 }
 
+// Whether the ranges share a byte, or one is empty and lies strictly inside the other.
+pub spec fn Range.clashes_with(self, other: Range) -> Bool {
+  max(@start, other.start) < min(@end, other.end)
+    or (@start == @end and other.start < @start < other.end)
+    or (other.start == other.end and @start < other.start < @end)
+}
+
+pub spec fn none_clash<A: Equal + Copy + Owned>(replacements: [Replacement<A>]) -> Bool {
+  every j in 0..replacements.size {
+    every i in 0..j {
+      not replacements[i].range.clashes_with(replacements[j].range)
+    }
+  }
+}
+
+// Whether `order` has each replacement's index once: by start, then by end, then as in the list.
+pub spec fn is_replacing_order<A: Equal + Copy + Owned>(
+  replacements: [Replacement<A>],
+  order: [Int],
+) -> Bool {
+  order.size == replacements.size
+    and (every index in order { 0 <= index < replacements.size })
+    and (every index in 0..replacements.size { order.has(index) })
+    and every j in 0..order.size {
+      every i in 0..j {
+        earlier = replacements[order[i]].range
+        later = replacements[order[j]].range
+        earlier.start < later.start
+          or (earlier.start == later.start and earlier.end < later.end)
+          or (earlier == later and order[i] < order[j])
+      }
+    }
+}
+
+// What a string becomes up to `end`, after these replacements, which are in order.
+pub spec fn edited_plain<A: Equal + Copy + Owned>(
+  plain: [u8],
+  sorted: [Replacement<A>],
+  end: Int,
+) -> [u8] {
+  require are_in_a_row(sorted, end), end <= plain.size
+
+  last = sorted.last() else return plain[..end]
+  edited_plain(plain, sorted[..sorted.size - 1], last.range.start)
+    + last.by.plain.bytes
+    + plain[last.range.end..end]
+}
+
+// The same for its layers. What a replacement takes on goes by the original layers alone.
+pub spec fn edited_layers<A: Equal + Copy + Owned>(
+  layers: [[A]],
+  sorted: [Replacement<A>],
+  end: Int,
+  as_is: Bool,
+) -> [[A]] {
+  require are_in_a_row(sorted, end), end <= layers.size
+
+  last = sorted.last() else return layers[..end]
+  edited_layers(layers, sorted[..sorted.size - 1], last.range.start, as_is)
+    + nested(taken_on(layers, last.range.start, last.range.end, as_is), last.by.layers())
+    + layers[last.range.end..end]
+}
+
+// Whether the ranges are within 0..end, and each ends by the time that the later ones start.
+pub spec fn are_in_a_row<A: Equal + Copy + Owned>(sorted: [Replacement<A>], end: Int) -> Bool {
+  0 <= end
+    and (every one in sorted { 0 <= one.range.start <= one.range.end <= end })
+    and every j in 0..sorted.size {
+      every i in 0..j { sorted[i].range.end <= sorted[j].range.start }
+    }
+}
+
 // The annotations that aren't picked, in the order that they had.
 pub spec fn unpicked<A: Equal + Copy + Owned>(
   annotations: [A],

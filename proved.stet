@@ -1,6 +1,6 @@
 // Laws about several calls. Users can't import this file, which is only here for its proofs.
 import ./annotated {
-  Annotated, Entry, Event, Range, concat, equal_means_same_content, join, matches_from,
+  Annotated, Entry, Event, Range, Replacement, concat, equal_means_same_content, join, matches_from,
 }
 
 // Cutting a text in two and rejoining it leaves every character with the same annotations in the
@@ -70,6 +70,7 @@ pub fn make_each_edit(
   picked: [Text],
   entries: [Entry<Text>],
   innermost: Bool,
+  replacements: [Replacement<Text>],
   as_is: Bool,
 ) {
   claim never panics
@@ -92,4 +93,5 @@ pub fn make_each_edit(
   _ = Annotated<Text>.from_events(events) catch _ {}
   _ = text.slices(ranges) catch _ {}
   _ = text.annotate_ranges(entries, innermost) catch _ {}
+  _ = text.replace_ranges(replacements, as_is) catch _ {}
 }

@@ -26,6 +26,22 @@ pub fn Annotated.replace_ranges(
   replacements: [Replacement<A>],
   as_is: Bool = false,
 ) -> Annotated<A> fails BadRange | Clash {
+  spec are_valid = every one in replacements { @is_range(one.range.start, one.range.end) }
+  spec sorted = replacing_order(replacements).map(index => replacements[index])
+  claim succeeds == (are_valid and none_clash(replacements))
+  claim if fails BadRange { index } { @is_first_bad(replacements.map(one => one.range), index) }
+  claim if fails Clash { first, second } {
+    are_valid
+      and first < second < replacements.size
+      and replacements[first].range.clashes_with(replacements[second].range)
+  }
+
+  claim if succeeds { are_in_a_row(sorted, @plain.size) }
+  claim if succeeds { result.plain == edited_plain(@plain, sorted, @plain.size) }
+  claim if succeeds {
+    result.layers() == edited_layers(@layers(), sorted, @plain.size, as_is)
+  }
+
   if replacements.find_where(replacement => not @can_slice(replacement.range)) is some(index) {
     fail BadRange { index }
   }
@@ -33,8 +49,15 @@ pub fn Annotated.replace_ranges(
   order = replacing_order(replacements)
   if find_clash(replacements, order) is some(clash) { fail clash }
 
+  prove are_in_a_row(sorted, @plain.size)
   var replaced = Annotated<A>.new(), reader = Reader<A> {}, copied = 0
-  for index in order {
+  for done, index in order {
+    invariant copied == if done == 0 { 0 } else { sorted[done - 1].range.end }
+    invariant @plain.is_boundary(copied) and reader.can_continue(replaced, @runs, copied)
+    invariant are_in_a_row(sorted[..done], copied)
+    invariant replaced.plain == edited_plain(@plain, sorted[..done], copied)
+    invariant replaced.layers() == edited_layers(@layers(), sorted[..done], copied, as_is)
+
     Replacement { range, by } = replacements[index]
     replaced.append_range(self, edit reader, copied, range.start)
     replaced.append_replacement(self, edit reader, range.start, range.end, by, as_is)
@@ -47,6 +70,8 @@ pub fn Annotated.replace_ranges(
 
 // Returns the replacements' indexes in the order that they go in. Ties stay in the list's order.
 fn replacing_order<A: Equal + Copy + Owned>(replacements: [Replacement<A>]) -> List<Int> {
+  claim is_replacing_order(replacements, result)
+
   replacements.sorted_indexes((first, second) => first.range.is_replaced_before(second.range))
 }
 
@@ -59,7 +84,23 @@ inline fn find_clash<A: Equal + Copy + Owned>(
   replacements: [Replacement<A>],
   order: [Int],
 ) -> Clash? {
+  spec is_ready = is_replacing_order(replacements, order)
+    and every one in replacements { one.range.start <= one.range.end }
+  claim if is_ready and result is none { none_clash(replacements) }
+  claim if is_ready and result is some(Clash { first, second }) {
+    first < second < replacements.size
+      and replacements[first].range.clashes_with(replacements[second].range)
+  }
+
   for place in 1..order.size {
+    invariant if is_ready {
+      every j in 0..min(place, order.size) {
+        every i in 0..j {
+          replacements[order[i]].range.end <= replacements[order[j]].range.start
+        }
+      }
+    }
+
     (earlier, later) = (order[place - 1], order[place])
     if replacements[later].range.start < replacements[earlier].range.end {
       return Clash { first: min(earlier, later), second: max(earlier, later) }
