@@ -23,6 +23,7 @@ part replacing_ranges
 part tagging
 part proofs/casing_lemmas
 part proofs/lemmas
+part proofs/replacing_lemmas
 part proofs/tagging_lemmas
 
 // An annotation can be of any type that has `==`. It's copied when a cut falls inside it.

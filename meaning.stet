@@ -370,6 +370,17 @@ pub spec fn edited_layers<A: Equal + Copy + Owned>(
     + layers[last.range.end..end]
 }
 
+// Where a byte that's kept goes: it moves by what the replacements before it add or take away.
+pub spec fn shifted<A: Equal + Copy + Owned>(replacements: [Replacement<A>], position: Int) -> Int {
+  position + replacements.sum(one => {
+    if one.range.end <= position {
+      one.by.plain.size - (one.range.end - one.range.start)
+    } else {
+      0
+    }
+  })
+}
+
 // Whether the ranges are within 0..end, and each ends by the time that the later ones start.
 pub spec fn are_in_a_row<A: Equal + Copy + Owned>(sorted: [Replacement<A>], end: Int) -> Bool {
   0 <= end

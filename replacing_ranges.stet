@@ -68,6 +68,52 @@ pub fn Annotated.replace_ranges(
   replaced
 }
 
+// A byte that's in none of the ranges is kept, with the annotations that it had.
+pub proof fn unreplaced_bytes_are_kept<A: Equal + Copy + Owned>(
+  text: Annotated<A>,
+  replacements: [Replacement<A>],
+  as_is: Bool,
+  position: Int,
+) {
+  spec sorted = replacing_order(replacements).map(index => replacements[index])
+  spec after = shifted(sorted, position)
+
+  require 0 <= position < text.plain.size
+  require every one in replacements { not one.range.covers(position) }
+
+  claim if text.replace_ranges(replacements, as_is) returns replaced {
+    0 <= after < replaced.plain.size
+      and replaced.plain.bytes[after] == text.plain.bytes[position]
+      and replaced.layers()[after] == text.layers()[position]
+  }
+
+  if text.replace_ranges(replacements, as_is) returns _ {
+    edits_keep_byte(text.plain, sorted, text.plain.size, position)
+    edits_keep_layer(text.layers(), sorted, text.plain.size, as_is, position)
+  }
+}
+
+// Putting excerpts that don't overlap back in their places, as they are, gives an equal text.
+pub proof fn excerpts_go_back<A: Equal + Copy + Owned>(
+  text: Annotated<A>,
+  excerpts: [Replacement<A>],
+) {
+  require none_clash(excerpts)
+  require every one in excerpts {
+    text.is_range(one.range.start, one.range.end)
+      and one.by.is_range_of(text, one.range.start, one.range.end)
+  }
+
+  claim not (text.replace_ranges(excerpts, as_is: true) fails _)
+  claim if text.replace_ranges(excerpts, as_is: true) returns restored { restored == text }
+
+  if text.replace_ranges(excerpts, as_is: true) returns restored {
+    spec sorted = replacing_order(excerpts).map(index => excerpts[index])
+    excerpts_change_nothing(text, sorted, text.plain.size)
+    equal_means_same_content(restored, text)
+  }
+}
+
 // Returns the replacements' indexes in the order that they go in. Ties stay in the list's order.
 fn replacing_order<A: Equal + Copy + Owned>(replacements: [Replacement<A>]) -> List<Int> {
   claim is_replacing_order(replacements, result)
