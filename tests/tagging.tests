@@ -191,6 +191,31 @@ test "characters outside the range keep their annotations" {
     == parsed("<S><D>the</D> </S><N>café</N><S> <V>shut</V></S>")
 }
 
+test "clearing part of a highlight splits the annotations inside it, and no others" {
+  (innermost, expected, phrases) = each(
+    (false, "<NP>the </NP><hit><NP>heron</NP></hit>", 2),
+    (true, "<NP>the <hit>heron</hit></NP>", 1),
+  )
+
+  lit = parsed("<NP>the heron</NP>").annotate_ranges([entry("hit", 0, 9)], innermost)
+  cleared = lit.unannotate(tag => tag == "hit", Range(0, 4)) else panic("the range is valid")
+  expect cleared == parsed(expected)
+  expect cleared.spans().count(span => span.annotation == "NP") == phrases
+}
+
+test "clearing any part of an innermost highlight splits nothing that was there" {
+  stacks: List<List<Tag>> = [[], [:red], [:red, :red], [:red, :bold]]
+  text = text_of(List.filled_by(3, _ => Cell { symbol: :a, tags: stacks[each(0..stacks.size)] }))
+  ranges = [Range(0, 1), Range(0, 2), Range(0, 3), Range(1, 2), Range(1, 3), Range(2, 3)]
+  for range in ranges {
+    lit = text.annotate_ranges([Entry<Tag> { annotation: :link, range }], innermost: true)
+    for part in ranges {
+      cleared = lit.unannotate(tag => tag == :link, part) else panic("the range is valid")
+      expect cleared.spans().filter(span => span.annotation != :link) == text.spans()
+    }
+  }
+}
+
 test "unannotate gives none for a bad range" {
   bad = each(Range(9, 4), Range(4, 8), Range(8, 8), Range(0, 15), Range(Int.min_value(), 0))
   expect sentence().unannotate(tag => tag == "S", bad) is none
