@@ -10,7 +10,7 @@ import tempfile
 from pathlib import Path
 
 # Advice that's easy to get wrong, so a whole program has to show it.
-ADVICE = ["is Equal"]
+ADVICE = ["is Equal", "Frozen.of"]
 
 
 def stet(folder, *arguments):
