@@ -1,5 +1,6 @@
 import annotated { Annotated, concat, join }
 import ./model { Cell, Symbol, Tag, expect_cells, inside, string_of, tagged, text_of }
+import ./samples { parsed }
 
 test "a later annotation goes outside the earlier ones" {
   text = concat([tagged("a", []), tagged("b", [:bold])]).annotate(:red)
@@ -42,4 +43,10 @@ test "an added string has no annotations" (cells: List<Cell>, added: List<Symbol
 
 test "join puts the separator between the parts" (parts: List<List<Cell>>, separator: List<Cell>) {
   expect_cells(join(parts.map(part => text_of(part)), text_of(separator)), parts.join(separator))
+}
+
+test "an empty part has a separator on each side, and equal annotations join across them" {
+  parts = [parsed("<b>a</b>"), parsed(""), parsed("<b>c</b>")]
+  expect join(parts, parsed("<b>,</b>")) == parsed("<b>a,,c</b>")
+  expect join(parts, parsed(",")) == parsed("<b>a</b>,,<b>c</b>")
 }

@@ -47,6 +47,15 @@ test "slices names the first bad range" {
   expect sentence().slices([Range(0, 3), bad, Range(-1, 0)]) fails BadRange { index: 1 }
 }
 
+test "the message for a bad range has its index" {
+  _ = parsed("a日").slices([Range(0, 1), Range(0, 2)]) catch e {
+    expect "{e}" == "range 1 is backward, outside the text or inside a character"
+    return
+  }
+
+  panic("the second range ends inside a character")
+}
+
 test "slices gives what slice does, for ranges that overlap, repeat and are out of order" (
   cells: List<Cell>,
   stretches: List<Stretch>,
@@ -139,6 +148,15 @@ test "lines gives the lines that a string would" (cells: List<Cell>) {
   has_mark = cells.first()?.symbol == :order_mark
   rows = split_cells(cells[if has_mark { 1 } else { 0 }..], [:line_feed])
   for index, line in text.lines() { expect_cells(line, rows[index][..line.plain.char_count()]) }
+}
+
+test "the empty text has no lines, but splits into one empty part" {
+  expect parsed("").lines().is_empty()
+  expect parsed("").split(",") == [parsed("")]
+}
+
+test "trimming leaves a no-break space, and drops the annotations of what it removes" {
+  expect parsed("<u>\t</u><b> \u{a0}a</b><i>\r\n</i>").trim() == parsed("<b>\u{a0}a</b>")
 }
 
 test "trimming removes just the whitespace at the ends" (cells: List<Cell>) {

@@ -3,6 +3,7 @@ import unicode
 import ./model {
   Cell, Symbol, Tag, expect_cells, inside, markup, shared_tags, string_of, tagged, text_of,
 }
+import ./samples { parsed }
 
 type Columns = Int where -2 <= it <= 16
 
@@ -12,6 +13,14 @@ test "padding has no annotations" {
   expect markup(text.pad_end(5)) == "<red>日a</red>  "
   expect markup(text.pad_start(5, '.')) == "..<red>日a</red>"
   expect markup(text.center(6, '─')) == "─<red>日a</red>──"
+}
+
+test "the empty text is fitted with plain spaces" { expect parsed("").fit(2) == parsed("  ") }
+
+test "a tab takes no columns, and padding keeps it" {
+  text = parsed("<b>a\tb</b>")
+  expect text.width() == 2
+  expect text.pad_end(4) == parsed("<b>a\tb</b>  ")
 }
 
 test "a column that a wide fill doesn't fit in gets a space" {

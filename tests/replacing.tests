@@ -13,6 +13,11 @@ test "a replacement goes inside the annotations that enclose the whole match" {
     == "<link><bold>in New</bold><red> <bold>Delhi</bold> now</red></link>"
 }
 
+test "a replacement doesn't take on an annotation that's closed and reopened in the match" {
+  expect parsed("<red><b>x</b></red><b>y</b>").replace("xy", parsed("z")) == parsed("z")
+  expect parsed("<b><red>x</red>y</b>").replace("xy", parsed("z")) == parsed("<b>z</b>")
+}
+
 test "deleting what separates equal annotations joins them" {
   text = concat([tagged("a", [:red]), tagged("-", []), tagged("b", [:red])])
   expect markup(text.replace("-", tagged("", []))) == "<red>ab</red>"
@@ -151,4 +156,10 @@ test "a replacement only goes in as it is if the caller asks" {
     == parsed("<S><NP>the <N><S><NP><N>HERON</N></NP></S></N></NP> waits</S>")
   expect heron().replace_range(4, 9, parsed("egret"), as_is: true)
     == parsed("<S><NP>the </NP></S>egret<S> waits</S>")
+}
+
+test "a plain insertion that goes in as it is splits what's around it, unless it's empty" {
+  text = parsed("<b>ab</b>")
+  expect text.replace_range(1, 1, parsed("-"), as_is: true) == parsed("<b>a</b>-<b>b</b>")
+  expect text.replace_range(1, 1, parsed(""), as_is: true) == parsed("<b>ab</b>")
 }

@@ -21,6 +21,17 @@ test "edited excerpts can all be put back as they are" {
     == parsed("<S><NP>THE <N>heron</N></NP> WAITS</S>")
 }
 
+test "excerpts that swap places as they are take their own annotations along" {
+  excerpts = heron().slices([Range(0, 3), Range(10, 15)])
+  swapped = [
+    Replacement { range: Range(0, 3), by: excerpts[1] },
+    Replacement { range: Range(10, 15), by: excerpts[0] },
+  ]
+
+  expect heron().replace_ranges(swapped, as_is: true)
+    == parsed("<S>waits<NP> <N>heron</N></NP> <NP>the</NP></S>")
+}
+
 test "insertions go in the list's order, between the ranges that touch there" {
   touching = [put(2, 4, "X"), put(2, 2, "1"), put(1, 2, ""), put(2, 2, "2"), put(4, 4, "3")]
   expect parsed("<b>ab</b><i>cd</i>").replace_ranges(touching) == parsed("<b>a</b>12<i>X</i>3")

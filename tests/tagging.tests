@@ -93,6 +93,16 @@ test "a bad range is reported before an overlap" {
     }
 }
 
+test "the message for an overlap has both indexes, the lower first" {
+  entries = [entry("X", 1, 3), entry("Y", 3, 4), entry("Z", 0, 2)]
+  _ = parsed("abcd").annotate_ranges(entries) catch e {
+    expect "{e}" == "ranges 0 and 2 overlap, and neither contains the other"
+    return
+  }
+
+  panic("X and Z overlap")
+}
+
 test "putting a text's annotations on its string gives the text" (cells: List<Cell>) {
   expect_round_trip(text_of(cells))
   expect_round_trip(sentence())
