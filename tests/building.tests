@@ -3,26 +3,28 @@ import ./model { Cell, Symbol, Tag, expect_cells, inside, string_of, tagged, tex
 import ./samples { parsed }
 
 test "a later annotation goes outside the earlier ones" {
-  text = concat([tagged("a", []), tagged("b", [:bold])]).annotate(:red)
+  text = concat([tagged<Tag>("a", []), tagged<Tag>("b", [:bold])]).annotate(:red)
   expect text.plain == "ab"
   expect text.annotations_at(0) == [:red]
   expect text.annotations_at(1) == [:red, :bold]
 }
 
 test "there are no annotations outside the text" {
-  expect tagged("ab", [:bold]).annotations_at(each(Int.min_value(), -1, 2, Int.max_value())) is none
+  expect tagged<Tag>("ab", [:bold]).annotations_at(each(Int.min_value(), -1, 2, Int.max_value()))
+    is none
 }
 
-test "an annotation on no text is dropped" { expect tagged("", [:bold]) == Annotated<Tag>() }
+test "an annotation on no text is dropped" { expect tagged<Tag>("", [:bold]) == Annotated<Tag>() }
 
 test "texts are equal when their characters and annotations are" (
   first: List<Cell>,
   second: List<Cell>,
 ) {
   expect (text_of(first) == text_of(second)) == (first == second)
-  expect concat([tagged("a", [:bold]), tagged("b", [:bold])]) == tagged("ab", [:bold])
-  expect tagged("a", [:bold, :red]) != tagged("a", [:red, :bold])
-  expect tagged("a", [:bold, :bold]) != tagged("a", [:bold])
+  expect concat([tagged<Tag>("a", [:bold]), tagged<Tag>("b", [:bold])])
+    == tagged<Tag>("ab", [:bold])
+  expect tagged<Tag>("a", [:bold, :red]) != tagged<Tag>("a", [:red, :bold])
+  expect tagged<Tag>("a", [:bold, :bold]) != tagged<Tag>("a", [:bold])
 }
 
 test "annotate wraps every character" (cells: List<Cell>, tag: Tag) {

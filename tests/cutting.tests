@@ -1,11 +1,12 @@
 import annotated { Annotated, BadRange, Range, concat }
 import ./model {
-  Cell, Pattern, Stretch, expect_cells, markup, offset_of, split_cells, string_of, tagged, text_of,
+  Cell, Pattern, Stretch, Tag, expect_cells, markup, offset_of, split_cells, string_of, tagged,
+  text_of,
 }
 import ./samples { log_line, parsed, sentence }
 
 test "a cut inside several annotations closes and reopens them all" {
-  text = concat([tagged("ab", [:red]), tagged("cdef", [:red, :link, :bold])])
+  text = concat([tagged<Tag>("ab", [:red]), tagged<Tag>("cdef", [:red, :link, :bold])])
   (before, after) = text.split_at(4) else panic("4 is inside the text")
   expect markup(before) == "<red>ab<link><bold>cd</bold></link></red>"
   expect markup(after) == "<red><link><bold>ef</bold></link></red>"
@@ -23,7 +24,7 @@ test "a slice has the characters in its range" (
 }
 
 test "slice refuses the ranges that a string refuses" {
-  text = concat([tagged("a日", [:red]), tagged("b", [:bold])])
+  text = concat([tagged<Tag>("a日", [:red]), tagged<Tag>("b", [:bold])])
   start = each(Int.min_value(), -1, 0, 1, 2, 4, 5, 6, Int.max_value())
   end = each(Int.min_value(), -1, 0, 1, 3, 4, 5, 6, Int.max_value())
   expect text.slice(start, end)?.plain == text.plain.slice(start, end)
@@ -76,7 +77,7 @@ test "cutting anywhere and rejoining gives the same text" (cells: List<Cell>) {
 }
 
 test "a search matches across style boundaries" {
-  text = concat([tagged("a,", [:red]), tagged(" b, c", [:bold])])
+  text = concat([tagged<Tag>("a,", [:red]), tagged<Tag>(" b, c", [:bold])])
   expect text.find(", b") == 1
   expect text.find("d") is none
   expect text.split(", ").map(part => markup(part))
@@ -131,12 +132,12 @@ test "split gives the parts that a string would" (cells: List<Cell>, separator: 
 }
 
 test "separators don't overlap" {
-  text = concat([tagged("aa", [:red]), tagged("aaa", [:bold])])
+  text = concat([tagged<Tag>("aa", [:red]), tagged<Tag>("aaa", [:bold])])
   expect text.split("aa").map(part => markup(part)) == ["", "", "<bold>a</bold>"]
 }
 
 test "each line balances by itself" {
-  text = concat([tagged("\u{feff}a\r", [:red]), tagged("\n\nb\r\r\nc\r", [:bold])])
+  text = concat([tagged<Tag>("\u{feff}a\r", [:red]), tagged<Tag>("\n\nb\r\r\nc\r", [:bold])])
   expect text.lines().map(line => markup(line))
     == ["<red>a</red>", "", "<bold>b\r</bold>", "<bold>c\r</bold>"]
 }

@@ -1,6 +1,6 @@
 // Annotations that have their own `equals`. The proofs don't cover those, so each call is tried.
 import annotated { Annotated, Entry, Event, Overlap, Range, Replacement, concat, join }
-import ./model { Pattern, Stretch, Symbol, Tag, string_of }
+import ./model { Pattern, Stretch, Symbol, Tag, markup, string_of, tagged }
 
 type Id = Int where 0 <= it <= 2
 
@@ -11,35 +11,21 @@ Mark is Equal {
   fn equals(self, other: Self) -> Bool { @tag == other.tag }
 }
 
-data Letter { symbol: Symbol, marks: List<Mark> }
-
-fn wrapped<A: Equal + Copy + Owned>(plain: Str, annotations: [A]) -> Annotated<A> {
-  var text = Annotated<A>(plain)
-  for _, annotation in reverse annotations { text = text.annotate(annotation) }
-  text
+Mark is Shown {
+  fn text(self) -> Text { "{@tag.name}{@id}" }
 }
 
+data Letter { symbol: Symbol, marks: List<Mark> }
+
 fn with_marks(letters: [Letter]) -> Annotated<Mark> {
-  concat(letters.map(letter => wrapped("{letter.symbol.char}", letter.marks)))
+  concat(letters.map(letter => tagged("{letter.symbol.char}", letter.marks)))
 }
 
 fn with_tags(letters: [Letter]) -> Annotated<Tag> {
-  concat(letters.map(letter => wrapped("{letter.symbol.char}", letter.marks.map(mark => mark.tag))))
+  concat(letters.map(letter => tagged("{letter.symbol.char}", letter.marks.map(mark => mark.tag))))
 }
 
-fn markup_by<A: Equal + Copy + Owned>(text: Annotated<A>, name_of: fn(A) -> Text) -> Text {
-  pieces = text.render().map(event => match event {
-    :open(annotation) => "<{name_of(annotation)}>"
-    :text(plain) => "[{plain}]"
-    :close(annotation) => "</{name_of(annotation)}>"
-  })
-
-  pieces.join("")
-}
-
-fn markup_with_ids(text: Annotated<Mark>) -> Text {
-  markup_by(text, mark => "{mark.tag.name}{mark.id}")
-}
+fn markup_without_ids(text: Annotated<Mark>) -> Text { markup(text, mark => mark.tag.name) }
 
 // The results of each edit, at every position and width that makes a difference.
 fn every_edit<A: Equal + Copy + Owned>(
@@ -73,9 +59,8 @@ test "each edit treats equal annotations as it does identical ones" (
   part: Pattern,
 ) {
   marked = every_edit(with_marks(letters), with_marks(other), string_of(part))
-  tagged = every_edit(with_tags(letters), with_tags(other), string_of(part))
-  expect marked.map(text => markup_by(text, mark => mark.tag.name))
-    == tagged.map(text => markup_by(text, tag => tag.name))
+  expected = every_edit(with_tags(letters), with_tags(other), string_of(part))
+  expect marked.map(text => markup_without_ids(text)) == expected.map(text => markup(text))
 }
 
 // The results of the calls that take ranges, with the matches of `part` and the text's own spans.
@@ -96,7 +81,7 @@ fn every_range_edit<A: Equal + Copy + Owned>(
 
   // Each match is replaced, and has an insertion before it.
   places = text.find_all(part).flat_map(range => [range, Range(range.start, range.start)])
-  replacements = places.map(range => Replacement { range, by: wrapped("x", [annotation]) })
+  replacements = places.map(range => Replacement { range, by: tagged("x", [annotation]) })
   results += [false, true].map(as_is => text.replace_ranges(replacements, as_is))
 
   results + ranges.filter_map(range => text.unannotate(other => other == annotation, range))
@@ -108,9 +93,8 @@ test "each call that takes ranges treats equal annotations as it does identical 
   part: Pattern,
 ) {
   marked = every_range_edit(with_marks(letters), mark, string_of(part))
-  tagged = every_range_edit(with_tags(letters), mark.tag, string_of(part))
-  expect marked.map(text => markup_by(text, kept => kept.tag.name))
-    == tagged.map(text => markup_by(text, tag => tag.name))
+  expected = every_range_edit(with_tags(letters), mark.tag, string_of(part))
+  expect marked.map(text => markup_without_ids(text)) == expected.map(text => markup(text))
 }
 
 test "texts are equal when their annotations are, by the user's equality" (
@@ -243,32 +227,46 @@ test "many replacements each get the very annotations that one would" (
   expect_letters(text.replace_ranges(replacements, as_is), expected)
 }
 
+// An element's name is the same in either case.
+type Element { name: Text }
+
+Element is Equal {
+  fn equals(self, other: Self) -> Bool { @name.equals_no_case_ascii(other.name) }
+}
+
+Element is Shown {
+  fn text(self) -> Text { @name }
+}
+
+test "the user's equality decides which annotations become one" {
+  text = concat(["em", "EM", "b"].map(name => tagged("x", [Element { name }])))
+  expect markup(text) == "<em>xx</em><b>x</b>"
+}
+
 const red_0 = Mark { tag: :red, id: 0 }
 const red_1 = Mark { tag: :red, id: 1 }
 const bold_0 = Mark { tag: :bold, id: 0 }
 
 test "when an edit makes equal annotations meet, the earlier is kept" {
-  text = concat([wrapped("a", [red_0]), wrapped<Mark>("-", []), wrapped("b", [red_1])])
-  expect markup_with_ids(text) == "<red0>[a]</red0>[-]<red1>[b]</red1>"
-  expect markup_with_ids(text.replace("-", Annotated<Mark>())) == "<red0>[ab]</red0>"
-  expect markup_with_ids(text.replace("a-", Annotated<Mark>())) == "<red1>[b]</red1>"
-  expect markup_with_ids(text.replace("a-", wrapped("c", [red_0]))) == "<red0>[cb]</red0>"
+  text = concat([tagged("a", [red_0]), tagged<Mark>("-", []), tagged("b", [red_1])])
+  expect markup(text) == "<red0>a</red0>-<red1>b</red1>"
+  expect markup(text.replace("-", Annotated<Mark>())) == "<red0>ab</red0>"
+  expect markup(text.replace("a-", Annotated<Mark>())) == "<red1>b</red1>"
+  expect markup(text.replace("a-", tagged("c", [red_0]))) == "<red0>cb</red0>"
 }
 
 test "a replacement that goes in as it is joins equal annotations, and the earlier is kept" {
-  (text, by) = (wrapped("abc", [red_0]), wrapped("x", [red_1]))
-  (start, expected) = each((0, "<red1>[xbc]</red1>"), (1, "<red0>[axc]</red0>"))
+  (text, by) = (tagged("abc", [red_0]), tagged("x", [red_1]))
+  (start, expected) = each((0, "<red1>xbc</red1>"), (1, "<red0>axc</red0>"))
   edited = text.replace_range(start, start + 1, by, as_is: true) else panic("the range is valid")
-  expect markup_with_ids(edited) == expected
+  expect markup(edited) == expected
 }
 
 test "changing case keeps each character's very annotations" {
-  text =
-    concat([wrapped("ß", [red_0]), wrapped("İ", [red_1, bold_0]), wrapped("Σ", [bold_0, red_1])])
-  expect markup_with_ids(text.upper())
-    == "<red0>[SS]<bold0>[İ]</bold0></red0><bold0><red1>[Σ]</red1></bold0>"
-  expect markup_with_ids(text.lower())
-    == "<red0>[ß]<bold0>[i\u{307}]</bold0></red0><bold0><red1>[ς]</red1></bold0>"
+  text = concat([tagged("ß", [red_0]), tagged("İ", [red_1, bold_0]), tagged("Σ", [bold_0, red_1])])
+  expect markup(text.upper()) == "<red0>SS<bold0>İ</bold0></red0><bold0><red1>Σ</red1></bold0>"
+  expect markup(text.lower())
+    == "<red0>ß<bold0>i\u{307}</bold0></red0><bold0><red1>ς</red1></bold0>"
 }
 
 test "from_events lets an equal annotation close one, and keeps the one that opened" (
@@ -291,43 +289,38 @@ test "from_events refuses a close that the user's equality tells apart" {
 }
 
 test "an annotation that isn't even equal to itself stays on its characters" {
-  text = wrapped("abc", [1.0, 0.0 / 0.0, 2.0])
+  text = tagged("abc", [1.0, 0.0 / 0.0, 2.0])
   (before, after) = text.split_at(1) else panic("1 is inside the text")
-  expect markup_by(concat([before, after]), number => "{number}")
-    == "<1><NaN><2>[a]</2></NaN><NaN><2>[bc]</2></NaN></1>"
-  expect markup_by(text.replace("b", Annotated<F64>("-")), number => "{number}")
-    == "<1><NaN><2>[a-c]</2></NaN></1>"
+  expect markup(concat([before, after])) == "<1><NaN><2>a</2></NaN><NaN><2>bc</2></NaN></1>"
+  expect markup(text.replace("b", Annotated<F64>("-"))) == "<1><NaN><2>a-c</2></NaN></1>"
   expect Annotated<F64>.from_events(text.render()) fails :unexpected_close(5)
 }
 
 test "tagging a range doesn't break an annotation that isn't equal to itself" {
-  text = wrapped("abc", [0.0 / 0.0, 2.0])
+  text = tagged("abc", [0.0 / 0.0, 2.0])
   annotated =
     text.annotate_ranges([Entry { annotation: 1.0, range: Range(1, 2) }], each(false, true))
-  expect markup_by(annotated, number => "{number}") == "<NaN><2>[a]<1>[b]</1>[c]</2></NaN>"
+  expect markup(annotated) == "<NaN><2>a<1>b</1>c</2></NaN>"
 
   edited = text.unannotate(number => number == 2.0, Range(1, 2)) else panic("the range is valid")
-  expect markup_by(edited, number => "{number}") == "<NaN><2>[a]</2>[b]<2>[c]</2></NaN>"
+  expect markup(edited) == "<NaN><2>a</2>b<2>c</2></NaN>"
 }
 
 test "replacing many ranges doesn't break an annotation that isn't equal to itself" {
-  text = wrapped("abc", [0.0 / 0.0])
+  text = tagged("abc", [0.0 / 0.0])
   ranges = [Range(0, 1), Range(1, 1), Range(1, 2)]
   dashes = text.replace_ranges(ranges.map(range => Replacement { range, by: Annotated<F64>("-") }))
-  expect markup_by(dashes, number => "{number}") == "<NaN>[---c]</NaN>"
+  expect markup(dashes) == "<NaN>---c</NaN>"
 
   deletion = Replacement { range: Range(1, 2), by: Annotated<F64>() }
-  expect markup_by(text.replace_ranges([deletion], as_is: true), number => "{number}")
-    == "<NaN>[ac]</NaN>"
+  expect markup(text.replace_ranges([deletion], as_is: true)) == "<NaN>ac</NaN>"
 }
 
 test "changing case neither breaks nor joins annotations that aren't equal to themselves" {
-  first = concat([wrapped("ß", [1.0]), wrapped("A", [2.0])]).annotate(0.0 / 0.0)
-  text = concat([first, wrapped("b", [0.0 / 0.0])])
-  expect markup_by(text.upper(), number => "{number}")
-    == "<NaN><1>[SS]</1><2>[A]</2></NaN><NaN>[B]</NaN>"
-  expect markup_by(text.lower(), number => "{number}")
-    == "<NaN><1>[ß]</1><2>[a]</2></NaN><NaN>[b]</NaN>"
+  first = concat([tagged("ß", [1.0]), tagged("A", [2.0])]).annotate(0.0 / 0.0)
+  text = concat([first, tagged("b", [0.0 / 0.0])])
+  expect markup(text.upper()) == "<NaN><1>SS</1><2>A</2></NaN><NaN>B</NaN>"
+  expect markup(text.lower()) == "<NaN><1>ß</1><2>a</2></NaN><NaN>b</NaN>"
 }
 
 // Equal annotations that touch become one, which would hide a needless break from the other tests.

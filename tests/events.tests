@@ -2,7 +2,8 @@ import annotated { Annotated, Event, concat }
 import ./model { Cell, Symbol, Tag, expect_cells, markup, tagged, text_of }
 
 test "nested annotations render as nested events" {
-  text = concat([tagged("a", []), tagged("b", [:bold]), tagged("c", [])]).annotate(:red)
+  text =
+    concat([tagged<Tag>("a", []), tagged<Tag>("b", [:bold]), tagged<Tag>("c", [])]).annotate(:red)
   expected: List<Event<Tag>> = [
     :open(:red),
     :text("a"),
@@ -16,10 +17,10 @@ test "nested annotations render as nested events" {
   expect text.render() == expected
 }
 
-test "an empty text has no events" { expect markup(tagged("", [:bold])) == "" }
+test "an empty text has no events" { expect markup(tagged<Tag>("", [:bold])) == "" }
 
 test "an inner annotation is reopened when the one around it changes" {
-  text = concat([tagged("a", [:red, :bold]), tagged("b", [:link, :bold])])
+  text = concat([tagged<Tag>("a", [:red, :bold]), tagged<Tag>("b", [:link, :bold])])
   expect markup(text) == "<red><bold>a</bold></red><link><bold>b</bold></link>"
 }
 
@@ -62,22 +63,4 @@ test "from_events accepts empty text and annotations that are empty or touch" (s
 
   for _, tag in reverse open { events.push(:close(tag)) }
   expect_cells(Annotated<Tag>.from_events(events), cells)
-}
-
-// An annotation whose user supplies its equality.
-type Element { name: Text }
-
-Element is Equal {
-  fn equals(self, other: Self) -> Bool { @name.equals_no_case_ascii(other.name) }
-}
-
-test "the user's equality decides which annotations become one" {
-  text = concat(["em", "EM", "b"].map(name => Annotated<Element>("x").annotate(Element { name })))
-  names = text.render().map(event => match event {
-    :open(element) => "<{element.name}>"
-    :text(plain) => "{plain}"
-    :close(element) => "</{element.name}>"
-  })
-
-  expect names.join("") == "<em>xx</em><b>x</b>"
 }

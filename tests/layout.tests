@@ -8,7 +8,7 @@ import ./samples { parsed }
 type Columns = Int where -2 <= it <= 16
 
 test "padding has no annotations" {
-  text = tagged("日a", [:red])
+  text = tagged<Tag>("日a", [:red])
   expect text.width() == 3
   expect markup(text.pad_end(5)) == "<red>日a</red>  "
   expect markup(text.pad_start(5, '.')) == "..<red>日a</red>"
@@ -24,7 +24,7 @@ test "a tab takes no columns, and padding keeps it" {
 }
 
 test "a column that a wide fill doesn't fit in gets a space" {
-  text = tagged("日", [:red])
+  text = tagged<Tag>("日", [:red])
   expect markup(text.pad_end(5, '日')) == "<red>日</red>日 "
   expect markup(text.pad_start(5, '日')) == "日 <red>日</red>"
   expect markup(text.center(9, '日')) == "日 <red>日</red>日日"
@@ -49,7 +49,7 @@ test "padding leaves the text's own annotations alone" (cells: List<Cell>, colum
 fn spaces(count: Int) -> List<Cell> { List.filled(count, Cell { symbol: :space, tags: [] }) }
 
 test "an ellipsis goes inside the annotations that enclose all that was cut" {
-  text = concat([tagged("disk ", [:red]), tagged("is full", [:red, :bold])])
+  text = concat([tagged<Tag>("disk ", [:red]), tagged<Tag>("is full", [:red, :bold])])
   expect markup(text.truncate(12)) == "<red>disk <bold>is full</bold></red>"
   expect markup(text.truncate(8)) == "<red>disk <bold>is…</bold></red>"
   expect markup(text.truncate(3)) == "<red>di…</red>"
@@ -57,7 +57,11 @@ test "an ellipsis goes inside the annotations that enclose all that was cut" {
 }
 
 test "a character that a person sees isn't split, even across annotations" {
-  text = concat([tagged("e", [:red]), tagged("\u{301}👩", [:bold]), tagged("\u{200d}🚀!!", [])])
+  text = concat([
+    tagged<Tag>("e", [:red]),
+    tagged<Tag>("\u{301}👩", [:bold]),
+    tagged<Tag>("\u{200d}🚀!!", []),
+  ])
   expect text.width() == 5
   expect markup(text.fit(3)) == "<red>e</red><bold>\u{301}</bold>… "
   expect text.truncate(4).plain == "e\u{301}👩\u{200d}🚀…"
@@ -71,7 +75,7 @@ test "truncating keeps what it would of a string" (cells: List<Cell>, columns: C
 }
 
 test "any string is truncated as unicode would" (plain: Text, ellipsis: Text, columns: Columns) {
-  expect tagged(plain, [:red]).truncate(columns, ellipsis).plain
+  expect tagged<Tag>(plain, [:red]).truncate(columns, ellipsis).plain
     == unicode.truncate(plain, columns, ellipsis)
 }
 
@@ -141,19 +145,19 @@ test "truncating keeps just the whole characters that fit" (glyphs: List<Glyph>,
 }
 
 test "fit keeps the annotations of what it keeps, and gives its padding none" {
-  text = concat([tagged("a", [:red]), tagged("日本", [:red, :bold])])
+  text = concat([tagged<Tag>("a", [:red]), tagged<Tag>("日本", [:red, :bold])])
   expect markup(text.fit(3)) == "<red>a<bold>…</bold></red> "
   expect markup(text.fit(6)) == "<red>a<bold>日本</bold></red> "
 }
 
 test "text that already ends with the ellipsis is cut like any other" {
-  text = concat([tagged("a.", [:red]), tagged("..", [:bold])])
+  text = concat([tagged<Tag>("a.", [:red]), tagged<Tag>("..", [:bold])])
   expect markup(text.truncate(3, "..")) == "<red>a</red>.."
   expect text.truncate(4, "..") == text
 }
 
 test "extreme widths don't overflow" {
-  text = tagged("ab", [:red])
+  text = tagged<Tag>("ab", [:red])
   lowest = Int.min_value()
   expect text.pad_end(lowest) == text
     and text.pad_start(lowest) == text
@@ -163,6 +167,6 @@ test "extreme widths don't overflow" {
 }
 
 test "a negative width counts as 0" {
-  expect markup(tagged(" ", [:red]).truncate(-1, "\u{301}")) == "<red>\u{301}</red>"
-  expect markup(tagged("\u{301}", [:red]).truncate(-1)) == "<red>\u{301}</red>"
+  expect markup(tagged<Tag>(" ", [:red]).truncate(-1, "\u{301}")) == "<red>\u{301}</red>"
+  expect markup(tagged<Tag>("\u{301}", [:red]).truncate(-1)) == "<red>\u{301}</red>"
 }

@@ -1,5 +1,5 @@
 // A slow, obvious model of annotated text: a list of characters, each with all of its annotations.
-import annotated { Annotated, Event, Range }
+import annotated { Annotated, Range }
 
 // There are few tags and few characters, so that generated neighbors and searches often match.
 pub type Tag = bold | red | link
@@ -75,31 +75,36 @@ pub fn text_of(cells: [Cell]) -> Annotated<Tag> {
   annotated.concat(cells.map(cell => tagged("{cell.symbol.char}", cell.tags)))
 }
 
-pub fn tagged(plain: Str, tags: [Tag]) -> Annotated<Tag> {
-  var text = Annotated<Tag>(plain)
-  for _, tag in reverse tags { text = text.annotate(tag) }
+// A string inside these annotations, outermost first.
+pub fn tagged<A: Equal + Copy + Owned>(plain: Str, annotations: [A]) -> Annotated<A> {
+  var text = Annotated<A>(plain)
+  for _, annotation in reverse annotations { text = text.annotate(annotation) }
   text
 }
 
-// Writes a text as markup, such as "<bold>a</bold>b", with a | between two text events in a row.
-pub fn markup(text: Annotated<Tag>) -> Text { markup_of_events(text.render()) }
-
-fn markup_of_events(events: [Event<Tag>]) -> Text {
+// Writes a text's events as markup, such as "<bold>a</bold>b". A text event that's empty or follows
+// another would be invisible, so it gets a | before it.
+pub fn markup<A: Equal + Copy + Owned + Shown>(
+  text: Annotated<A>,
+  name_of: fn(A) -> Text = printed,
+) -> Text {
+  events = text.render()
   var output = ""
   for index, event in events {
     output.add(match event {
-      :open(tag) => "<{tag.name}>"
-      :text(plain) => if index > 0 and events[index - 1] is :text(_) {
-        "|{plain}"
-      } else {
-        "{plain}"
+      :open(annotation) => "<{name_of(annotation)}>"
+      :text(plain) => {
+        is_needless = plain.is_empty() or events.get(index - 1) is some(:text(_))
+        if is_needless { "|{plain}" } else { "{plain}" }
       }
-      :close(tag) => "</{tag.name}>"
+      :close(annotation) => "</{name_of(annotation)}>"
     })
   }
 
   output
 }
+
+pub fn printed<A: Shown>(annotation: A) -> Text { "{annotation}" }
 
 // The shortest markup that puts each character inside its tags.
 fn markup_of_cells(cells: [Cell]) -> Text {

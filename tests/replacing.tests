@@ -6,10 +6,10 @@ import ./model {
 import ./samples { heron, in_capitals, parsed }
 
 test "a replacement goes inside the annotations that enclose the whole match" {
-  text = concat([tagged("in New", [:link, :bold]), tagged(" York now", [:link, :red])])
-  expect markup(text.replace("New York", tagged("Paris", [])))
+  text = concat([tagged<Tag>("in New", [:link, :bold]), tagged<Tag>(" York now", [:link, :red])])
+  expect markup(text.replace("New York", tagged<Tag>("Paris", [])))
     == "<link><bold>in </bold>Paris<red> now</red></link>"
-  expect markup(text.replace("York", tagged("Delhi", [:bold])))
+  expect markup(text.replace("York", tagged<Tag>("Delhi", [:bold])))
     == "<link><bold>in New</bold><red> <bold>Delhi</bold> now</red></link>"
 }
 
@@ -19,17 +19,17 @@ test "a replacement doesn't take on an annotation that's closed and reopened in 
 }
 
 test "deleting what separates equal annotations joins them" {
-  text = concat([tagged("a", [:red]), tagged("-", []), tagged("b", [:red])])
-  expect markup(text.replace("-", tagged("", []))) == "<red>ab</red>"
+  text = concat([tagged<Tag>("a", [:red]), tagged<Tag>("-", []), tagged<Tag>("b", [:red])])
+  expect markup(text.replace("-", tagged<Tag>("", []))) == "<red>ab</red>"
 }
 
 test "a replacement that meets an equal annotation joins it" {
-  text = concat([tagged("a", [:red]), tagged("-", []), tagged("b", [:red])])
-  expect markup(text.replace("-", tagged("+", [:red]))) == "<red>a+b</red>"
+  text = concat([tagged<Tag>("a", [:red]), tagged<Tag>("-", []), tagged<Tag>("b", [:red])])
+  expect markup(text.replace("-", tagged<Tag>("+", [:red]))) == "<red>a+b</red>"
 }
 
 test "matches don't overlap, and a replacement isn't searched" {
-  expect markup(tagged("aaa", [:red]).replace("aa", tagged("aaa", [:bold])))
+  expect markup(tagged<Tag>("aaa", [:red]).replace("aa", tagged<Tag>("aaa", [:bold])))
     == "<red><bold>aaa</bold>a</red>"
 }
 
@@ -104,7 +104,7 @@ test "replace_range changes just its range" (
 }
 
 test "an insertion takes on the annotations that carry on across it" {
-  text = concat([tagged("ab", [:red, :bold]), tagged("c", [:red])])
+  text = concat([tagged<Tag>("ab", [:red, :bold]), tagged<Tag>("c", [:red])])
   (position, expected) = each(
     (0, "_<red><bold>ab</bold>c</red>"),
     (1, "<red><bold>a_b</bold>c</red>"),
@@ -112,13 +112,15 @@ test "an insertion takes on the annotations that carry on across it" {
     (3, "<red><bold>ab</bold>c</red>_"),
   )
 
-  expect text.replace_range(position, position, tagged("_", [])).map(edited => markup(edited))
+  expect text.replace_range(position, position, tagged<Tag>("_", [])).map(edited => markup(edited))
     == expected
 }
 
 test "replace_range refuses the ranges that slice refuses" {
   (start, end) = each((-1, 0), (1, 0), (0, 2), (2, 4), (0, 5), (Int.min_value(), Int.max_value()))
-  expect tagged("a日", [:red]).replace_range(start, end, tagged("b", []), each(false, true)) is none
+  expect tagged<Tag>("a日", [:red])
+      .replace_range(start, end, tagged<Tag>("b", []), each(false, true))
+    is none
 }
 
 // Generated texts seldom have long shared tags, so this tries every small one.
