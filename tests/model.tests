@@ -27,6 +27,19 @@ pub fn plain_of(cells: [Cell]) -> Text { string_of(cells.map(cell => cell.symbol
 // The byte offset at which the cell at `index` starts.
 pub fn offset_of(cells: [Cell], index: Int) -> Int { plain_of(cells[..index]).size }
 
+// Every text of `size` of these symbols, where each has one of a few lists of tags. Generated texts
+// seldom have long annotations or ranges that touch, so tests try all of these as well.
+pub fn short_texts(size: Int = 3, symbols: [Symbol] = [:a]) -> List<List<Cell>> {
+  stacks: List<List<Tag>> = [[], [:red], [:bold], [:red, :red], [:red, :bold], [:bold, :red, :bold]]
+  choices = stacks.flat_map(tags => symbols.map(symbol => Cell { symbol, tags }))
+  var texts: List<List<Cell>> = [[]]
+  for _ in 0..size {
+    texts = texts.flat_map(cells => choices.map(cell => cells + [cell]))
+  }
+
+  texts
+}
+
 // Two places in a text. They wrap around its length, so that any generated pair is a valid range.
 pub data Stretch { one: u8, other: u8 }
 

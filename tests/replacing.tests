@@ -1,7 +1,7 @@
 import annotated { Annotated, concat }
 import ./model {
-  Cell, Pattern, Symbol, Tag, expect_cells, inside, markup, offset_of, shared_tags, split_cells,
-  string_of, tagged, text_of,
+  Cell, Pattern, Symbol, Tag, expect_cells, inside, markup, offset_of, shared_tags, short_texts,
+  split_cells, string_of, tagged, text_of,
 }
 import ./samples { heron, in_capitals, parsed }
 
@@ -123,19 +123,15 @@ test "replace_range refuses the ranges that slice refuses" {
     is none
 }
 
-// Generated texts seldom have long shared tags, so this tries every small one.
 test "replace agrees with the model on every short text" {
-  stacks: List<List<Tag>> = [[], [:red], [:red, :bold], [:bold]]
-  choices = stacks.flat_map(tags => [Cell { symbol: :a, tags }, Cell { symbol: :b, tags }])
   part: List<Symbol> = each([:a], [:a, :a], [:a, :b])
-  by: List<Cell> = each([], [choices[1]], [choices[5], choices[7]])
-  for code in 0..choices.size.pow(4) {
-    expect_replaced(
-      List.filled_by(4, place => choices[code / choices.size.pow(place) % choices.size]),
-      part,
-      by,
-    )
-  }
+  by: List<Cell> = each(
+    [],
+    [Cell { symbol: :b, tags: [] }],
+    [Cell { symbol: :b, tags: [:red, :bold] }, Cell { symbol: :b, tags: [:bold] }],
+  )
+
+  for cells in short_texts(4, [:a, :b]) { expect_replaced(cells, part, by) }
 }
 
 test "an excerpt that's edited and put back as it is has its tags once, however often" {

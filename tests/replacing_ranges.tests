@@ -1,5 +1,7 @@
 import annotated { Annotated, BadRange, Clash, Range, Replacement }
-import ./model { Cell, Stretch, Tag, expect_cells, inside, offset_of, shared_tags, text_of }
+import ./model {
+  Cell, Stretch, Tag, expect_cells, inside, offset_of, shared_tags, short_texts, text_of,
+}
 import ./samples { heron, in_capitals, log_line, parsed }
 
 fn put(start: Int, end: Int, markup: Str = "x") -> Replacement<Text> {
@@ -138,10 +140,8 @@ test "replace_ranges agrees with the model" (
   expect_as_modeled(cells, without_clashes(edits), as_is)
 }
 
-// Generated texts seldom have long annotations or ranges that touch, so this tries every small one.
 test "replace_ranges agrees with the model on every short text" {
-  stacks: List<List<Tag>> = [[], [:red], [:red, :bold]]
-  cells = List.filled_by(3, _ => Cell { symbol: :a, tags: stacks[each(0..stacks.size)] })
+  cells = each(short_texts())
   as_is = each(false, true)
   var edits = List<Edit>()
   for end in 0..=cells.size {

@@ -1,5 +1,5 @@
 import annotated { Annotated, BadRange, Entry, Overlap, Range, Span }
-import ./model { Cell, Stretch, Tag, expect_cells, offset_of, text_of }
+import ./model { Cell, Stretch, Tag, expect_cells, offset_of, short_texts, text_of }
 import ./samples { log_line, parsed, sentence }
 
 test "spans gives each annotation's range and depth, in the order that they open" {
@@ -170,10 +170,8 @@ test "annotate_ranges agrees with the model" (
   expect_as_modeled(cells, nesting, innermost)
 }
 
-// Generated texts seldom have long annotations, so this tries every small one.
 test "annotate_ranges agrees with the model on every short text, and breaks no old annotation" {
-  stacks: List<List<Tag>> = [[], [:red], [:red, :red], [:red, :bold]]
-  cells = List.filled_by(3, _ => Cell { symbol: :a, tags: stacks[each(0..stacks.size)] })
+  cells = each(short_texts())
   ranges = [Range(0, 1), Range(0, 2), Range(0, 3), Range(1, 2), Range(1, 3), Range(2, 3)]
   innermost = each(false, true)
   for first in ranges {
@@ -214,8 +212,7 @@ test "clearing part of a highlight splits the annotations inside it, and no othe
 }
 
 test "clearing any part of an innermost highlight splits nothing that was there" {
-  stacks: List<List<Tag>> = [[], [:red], [:red, :red], [:red, :bold]]
-  text = text_of(List.filled_by(3, _ => Cell { symbol: :a, tags: stacks[each(0..stacks.size)] }))
+  text = text_of(each(short_texts()))
   ranges = [Range(0, 1), Range(0, 2), Range(0, 3), Range(1, 2), Range(1, 3), Range(2, 3)]
   for range in ranges {
     lit = text.annotate_ranges([Entry<Tag> { annotation: :link, range }], innermost: true)
@@ -245,8 +242,7 @@ test "unannotate agrees with the model" (cells: List<Cell>, picked: List<Tag>, s
 }
 
 test "unannotate agrees with the model on every short text" {
-  stacks: List<List<Tag>> = [[], [:red], [:bold], [:red, :bold], [:bold, :red, :bold]]
-  cells = List.filled_by(3, _ => Cell { symbol: :a, tags: stacks[each(0..stacks.size)] })
+  cells = each(short_texts())
   for end in 0..=cells.size {
     for start in 0..=end { expect_taken_off(cells, [:red], start, end) }
   }
