@@ -1,7 +1,7 @@
 import annotated { Annotated, concat }
 import unicode
 import ./model {
-  Cell, Symbol, Tag, expect_cells, inside, markup, shared_tags, string_of, tagged, text_of,
+  Cell, Symbol, Tag, expect_cells, inside, markup, string_of, tagged, tags_taken_on, text_of,
 }
 import ./samples { parsed }
 
@@ -84,7 +84,8 @@ test "truncating leaves the annotations of what it keeps" (cells: List<Cell>, co
   if columns < 1 or text.width() <= columns { return }
   truncated = text.truncate(columns, " ")
   kept = truncated.plain.char_count() - 1
-  expect_cells(truncated, cells[..kept] + inside(shared_tags(cells[kept..]), spaces(1)))
+  ellipsis = inside(tags_taken_on(cells, kept, cells.size), spaces(1))
+  expect_cells(truncated, cells[..kept] + ellipsis)
 }
 
 // These don't lean on unicode.truncate, which the code and its claims both call.

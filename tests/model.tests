@@ -76,8 +76,16 @@ pub fn split_cells(cells: [Cell], separator: [Symbol]) -> List<List<Cell>> {
   parts
 }
 
+// The tags that a replacement for the cells from `start` up to `end` takes on: those that they all
+// share, or for an insertion, those that the cells on both sides do.
+pub fn tags_taken_on(cells: [Cell], start: Int, end: Int, as_is: Bool = false) -> List<Tag> {
+  if as_is { return [] }
+  if start < end { return shared_tags(cells[start..end]) }
+  if 0 < start < cells.size { shared_tags(cells[start - 1..start + 1]) } else { [] }
+}
+
 // The outer tags that all of the cells share.
-pub fn shared_tags(cells: [Cell]) -> List<Tag> {
+fn shared_tags(cells: [Cell]) -> List<Tag> {
   var tags = copy cells[0].tags
   while cells.any(cell => cell.tags.first_items(tags.size) != tags) { _ = tags.pop() }
   tags

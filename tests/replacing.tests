@@ -1,7 +1,7 @@
 import annotated { Annotated, concat }
 import ./model {
-  Cell, Pattern, Symbol, Tag, expect_cells, inside, markup, offset_of, shared_tags, short_texts,
-  split_cells, string_of, tagged, text_of,
+  Cell, Pattern, Symbol, Tag, expect_cells, inside, markup, offset_of, short_texts, split_cells,
+  string_of, tagged, tags_taken_on, text_of,
 }
 import ./samples { heron, in_capitals, parsed }
 
@@ -38,9 +38,10 @@ fn replace_cells(cells: [Cell], part: [Symbol], by: [Cell], limit: Int) -> List<
   var replaced = List<Cell>(), at = 0
   for index, between in split_cells(cells, part) {
     if index > 0 {
-      matched = cells[at..at + part.size]
-      replaced += if index <= limit { inside(shared_tags(matched), by) } else { copy matched }
-      at += part.size
+      end = at + part.size
+      replacement = inside(tags_taken_on(cells, at, end), by)
+      replaced += if index <= limit { replacement } else { copy cells[at..end] }
+      at = end
     }
 
     replaced += between
@@ -86,16 +87,7 @@ test "replace_range changes just its range" (
   as_is: Bool,
 ) {
   cells = before + middle + after
-  enclosing: List<Tag> = if as_is {
-    []
-  } else if not middle.is_empty() {
-    shared_tags(middle)
-  } else if before.last() is some(previous) and after.first() is some(next) {
-    shared_tags([previous, next])
-  } else {
-    []
-  }
-
+  enclosing = tags_taken_on(cells, before.size, before.size + middle.size, as_is)
   start = offset_of(cells, before.size)
   end = offset_of(cells, before.size + middle.size)
   replaced =

@@ -1,6 +1,6 @@
 import annotated { Annotated, BadRange, Clash, Range, Replacement }
 import ./model {
-  Cell, Stretch, Tag, expect_cells, inside, offset_of, shared_tags, short_texts, text_of,
+  Cell, Stretch, Tag, expect_cells, inside, offset_of, short_texts, tags_taken_on, text_of,
 }
 import ./samples { heron, in_capitals, log_line, parsed }
 
@@ -78,11 +78,6 @@ fn Edit.clashes_with(self, other: Edit) -> Bool {
     or other.is_insertion_in(self)
 }
 
-fn Edit.enclosing_tags(self, cells: [Cell]) -> List<Tag> {
-  if @start < @end { return shared_tags(cells[@start..@end]) }
-  if 0 < @start < cells.size { shared_tags(cells[@start - 1..@start + 1]) } else { [] }
-}
-
 // The model. Each position gets its insertions, then the replacement that starts there, and then
 // its own cell if that's kept.
 fn edited_cells(cells: [Cell], edits: [Edit], as_is: Bool) -> List<Cell> {
@@ -90,7 +85,7 @@ fn edited_cells(cells: [Cell], edits: [Edit], as_is: Bool) -> List<Cell> {
   for at in 0..=cells.size {
     here = edits.filter(change => change.start == at)
     for change in here.filter(one => one.end == at) + here.filter(one => one.end > at) {
-      edited += if as_is { change.by } else { inside(change.enclosing_tags(cells), change.by) }
+      edited += inside(tags_taken_on(cells, change.start, change.end, as_is), change.by)
     }
 
     if at < cells.size and not edits.any(change => change.covers(at)) { edited.push(cells[at]) }
