@@ -72,26 +72,26 @@ table Letter | original: Text | upper: Text             | lower: Text {
   space      | " "            | " "                     | " "
 }
 
-data Cell { letter: Letter, tags: List<Tag> }
+data TaggedLetter { letter: Letter, tags: List<Tag> }
 
-// A text in which each cell's tags are on the string at the same index.
-fn text_of(cells: [Cell], strings: [Text]) -> Annotated<Tag> {
-  concat(List.filled_by(cells.size, index => tagged(strings[index], cells[index].tags)))
+// A text in which each letter's tags are on the string at the same index.
+fn spelled_as(letters: [TaggedLetter], strings: [Text]) -> Annotated<Tag> {
+  concat(List.filled_by(letters.size, index => tagged(strings[index], letters[index].tags)))
 }
 
-fn lower_strings(cells: [Cell]) -> List<Text> {
-  List.filled_by(cells.size, index => {
-    before = cells[..index].last_where(cell => cell.letter != :accent)?.letter else :space
-    after = cells[index + 1..].first_where(cell => cell.letter != :accent)?.letter else :space
+fn lower_strings(letters: [TaggedLetter]) -> List<Text> {
+  List.filled_by(letters.size, index => {
+    before = letters[..index].last_where(one => one.letter != :accent)?.letter else :space
+    after = letters[index + 1..].first_where(one => one.letter != :accent)?.letter else :space
     ends_word = before != :space and after == :space
-    if cells[index].letter == :sigma and ends_word { "ς" } else { cells[index].letter.lower }
+    if letters[index].letter == :sigma and ends_word { "ς" } else { letters[index].letter.lower }
   })
 }
 
-test "what a character becomes has that character's annotations" (cells: List<Cell>) {
-  text = text_of(cells, cells.map(cell => cell.letter.original))
-  expect text.upper() == text_of(cells, cells.map(cell => cell.letter.upper))
-  expect text.lower() == text_of(cells, lower_strings(cells))
+test "what a character becomes has that character's annotations" (letters: List<TaggedLetter>) {
+  text = spelled_as(letters, letters.map(one => one.letter.original))
+  expect text.upper() == spelled_as(letters, letters.map(one => one.letter.upper))
+  expect text.lower() == spelled_as(letters, lower_strings(letters))
 }
 
 // The text's spans, each on what its characters become.

@@ -27,8 +27,9 @@ fn with_tags(letters: [Letter]) -> Annotated<Tag> {
 
 fn markup_without_ids(text: Annotated<Mark>) -> Text { markup(text, mark => mark.tag.name) }
 
-// The results of each edit, at every position and width that makes a difference.
-fn every_edit<A: Equal + Copy + Owned>(
+// The results of the edits that a string has too, at every position and width that makes a
+// difference. range_call_results has those of the calls that take a Range.
+fn string_edit_results<A: Equal + Copy + Owned>(
   text: Annotated<A>,
   other: Annotated<A>,
   part: Str,
@@ -53,18 +54,18 @@ fn every_edit<A: Equal + Copy + Owned>(
 // Short texts keep the tests that try every position quick.
 type Letters = List<Letter> where it.size <= 6
 
-test "each edit treats equal annotations as it does identical ones" (
+test "each string edit treats equal annotations as it does identical ones" (
   letters: Letters,
   other: Letters,
   part: Pattern,
 ) {
-  marked = every_edit(with_marks(letters), with_marks(other), string_of(part))
-  expected = every_edit(with_tags(letters), with_tags(other), string_of(part))
+  marked = string_edit_results(with_marks(letters), with_marks(other), string_of(part))
+  expected = string_edit_results(with_tags(letters), with_tags(other), string_of(part))
   expect marked.map(text => markup_without_ids(text)) == expected.map(text => markup(text))
 }
 
 // The results of the calls that take ranges, with the matches of `part` and the text's own spans.
-fn every_range_edit<A: Equal + Copy + Owned>(
+fn range_call_results<A: Equal + Copy + Owned>(
   text: Annotated<A>,
   annotation: A,
   part: Str,
@@ -92,8 +93,8 @@ test "each call that takes ranges treats equal annotations as it does identical 
   mark: Mark,
   part: Pattern,
 ) {
-  marked = every_range_edit(with_marks(letters), mark, string_of(part))
-  expected = every_range_edit(with_tags(letters), mark.tag, string_of(part))
+  marked = range_call_results(with_marks(letters), mark, string_of(part))
+  expected = range_call_results(with_tags(letters), mark.tag, string_of(part))
   expect marked.map(text => markup_without_ids(text)) == expected.map(text => markup(text))
 }
 

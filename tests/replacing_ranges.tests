@@ -94,7 +94,7 @@ fn edited_cells(cells: [Cell], edits: [Edit], as_is: Bool) -> List<Cell> {
   edited
 }
 
-fn expect_as_modeled(cells: [Cell], edits: [Edit], as_is: Bool) {
+fn expect_ranges_replaced(cells: [Cell], edits: [Edit], as_is: Bool) {
   replacements = edits.map(change => Replacement {
     range: Range(offset_of(cells, change.start), offset_of(cells, change.end)),
     by: text_of(change.by),
@@ -131,8 +131,8 @@ test "replace_ranges agrees with the model" (
     Edit { start, end, by }
   })
 
-  expect_as_modeled(cells, edits, as_is)
-  expect_as_modeled(cells, without_clashes(edits), as_is)
+  expect_ranges_replaced(cells, edits, as_is)
+  expect_ranges_replaced(cells, without_clashes(edits), as_is)
 }
 
 test "replace_ranges agrees with the model on every short text" {
@@ -147,7 +147,7 @@ test "replace_ranges agrees with the model on every short text" {
   }
 
   for first in edits {
-    for second in edits { expect_as_modeled(cells, [first, second], as_is) }
+    for second in edits { expect_ranges_replaced(cells, [first, second], as_is) }
   }
 }
 

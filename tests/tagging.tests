@@ -141,7 +141,7 @@ fn annotated_cells(cells: [Cell], entries: [Entry<Tag>], innermost: Bool) -> Lis
   })
 }
 
-fn expect_as_modeled(cells: [Cell], entries: [Entry<Tag>], innermost: Bool) {
+fn expect_put_on(cells: [Cell], entries: [Entry<Tag>], innermost: Bool) {
   annotated = text_of(cells).annotate_ranges(entries, innermost) catch Overlap(overlap) {
     expect overlap.first < overlap.second
     expect cross(entries[overlap.first].range, entries[overlap.second].range)
@@ -159,7 +159,7 @@ test "annotate_ranges agrees with the model" (
 ) {
   entries =
     drawn.map(((annotation, stretch)) => Entry { annotation, range: stretch.range_in(cells) })
-  expect_as_modeled(cells, entries, innermost)
+  expect_put_on(cells, entries, innermost)
 
   // Most long lists overlap, so this also tries as much of the list as nests.
   var nesting = List<Entry<Tag>>()
@@ -167,7 +167,7 @@ test "annotate_ranges agrees with the model" (
     if not nesting.any(other => cross(added.range, other.range)) { nesting.push(added) }
   }
 
-  expect_as_modeled(cells, nesting, innermost)
+  expect_put_on(cells, nesting, innermost)
 }
 
 test "annotate_ranges agrees with the model on every short text, and breaks no old annotation" {
@@ -177,7 +177,7 @@ test "annotate_ranges agrees with the model on every short text, and breaks no o
   for first in ranges {
     for second in ranges {
       link = Entry<Tag> { annotation: :link, range: first }
-      expect_as_modeled(cells, [link, Entry { annotation: :red, range: second }], innermost)
+      expect_put_on(cells, [link, Entry { annotation: :red, range: second }], innermost)
       if cross(first, second) { continue }
 
       linked = text_of(cells).annotate_ranges([link, Entry { ..link, range: second }], innermost)
