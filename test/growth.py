@@ -1,5 +1,5 @@
 #!/usr/bin/env python3
-"""Checks that each call in scale.stet takes linear time, by counting its work at two sizes.
+"""Checks that each call in time_calls.stet takes linear time, by counting its work at two sizes.
 
 The count comes from `stet eval --cost`, and doesn't depend on how fast or busy the machine is.
 """
@@ -15,7 +15,7 @@ MAX_RISE = 1.15
 
 
 def evaluate(lines):
-    command = ["stet", "eval", "test/scale.stet", "--cost", "--json", "--for", "5m", *lines]
+    command = ["stet", "eval", "test/time_calls.stet", "--cost", "--json", "--for", "5m", *lines]
     report = json.loads(subprocess.run(command, stdout=subprocess.PIPE, check=True).stdout)
     return [line["cases"] for line in report["lines"]]
 
@@ -24,7 +24,7 @@ def main():
     [[listed]] = evaluate(["Call.all"])
     calls = listed["results"][0].strip("[]").split(", ")
     samples = f"Samples.new(each({SMALL}, {LARGE}))"
-    setup, *runs = evaluate([f"{samples}.size"] + [f"{samples}.check(:{call})" for call in calls])
+    setup, *runs = evaluate([f"{samples}.size"] + [f"{samples}.run(:{call})" for call in calls])
 
     failed = []
     for call, cases in zip(calls, runs, strict=True):

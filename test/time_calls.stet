@@ -1,17 +1,9 @@
-// Runs each call on texts so large that quadratic work would take minutes or hours, and checks its
-// answer. growth.py counts the work of the same calls.
+// Times each of the package's calls on texts so large that quadratic work would take minutes or
+// hours, and checks its answer. growth.py counts the work of the same calls at two smaller sizes.
 import annotated { Annotated, Entry, Event, Overlap, Range, Replacement, concat, join }
+import ./stopwatch { check, timed }
 
 const full_size = 500_000
-
-// This only catches a gross slowdown, since it has to hold on a slow or busy machine.
-const time_limit = 10s
-
-type Failed { name: Text }
-
-Failed is Shown {
-  fn text(self) -> Text { "{@name} was wrong or too slow" }
-}
 
 // Every `up` is one level deeper than the last, `top` is as deep as the last of them, and then
 // every `down` is one level shallower.
@@ -134,7 +126,7 @@ type Call =
   | wide_lower
 
 // Makes the call, and returns whether its answer was right.
-fn Samples.check(self, call: Call) -> Bool {
+fn Samples.run(self, call: Call) -> Bool {
   size = @size
   middle = 2 * size
   match call {
@@ -295,10 +287,7 @@ fn Samples.check(self, call: Call) -> Bool {
 fn main() {
   samples = Samples.new(full_size)
   for call in Call.all {
-    started = Clock.monotonic()
-    was_right = samples.check(call)
-    elapsed = Clock.monotonic() - started
-    Console.print("{call.name}: {elapsed.ms()} ms")
-    if not was_right or elapsed > time_limit { fail Failed { name: call.name } }
+    was_right = timed(call.name, () => samples.run(call))
+    check(was_right, "{call.name} was wrong")
   }
 }
