@@ -21,19 +21,9 @@ pub spec fn Annotated.is_excerpt_of(self, source: Annotated<A>, start: Int) -> B
   @is_range_of(source, start, start + @plain.size)
 }
 
-// Whether this text is `source` with `by` in place of start..end, inside what enclosed that.
+// Whether this text is `source` with `by` in place of start..end. Unless it goes in as it is, `by`
+// is inside what enclosed that range.
 pub spec fn Annotated.is_splice_of(
-  self,
-  source: Annotated<A>,
-  start: Int,
-  end: Int,
-  by: Annotated<A>,
-) -> Bool {
-  @is_edit_of(source, start, end, by, false)
-}
-
-// The same, where `by` may go in as it is.
-pub spec fn Annotated.is_edit_of(
   self,
   source: Annotated<A>,
   start: Int,

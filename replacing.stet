@@ -36,7 +36,7 @@ pub fn Annotated.replace(self, part: Str, by: Annotated<A>) -> Annotated<A> {
 pub fn Annotated.replace_first(self, part: Str, by: Annotated<A>) -> Annotated<A> {
   claim result.plain == @plain.replace_first(part, by.plain)
   claim if not part.is_empty() and @find(part) is some(start) {
-    result.is_splice_of(self, start, start + part.size, by)
+    result.is_splice_of(self, start, start + part.size, by, as_is: false)
   } else {
     identical(result, self)
   }
@@ -60,7 +60,7 @@ pub fn Annotated.replace_range(
   as_is: Bool = false,
 ) -> Annotated<A>? {
   claim (result is not none) == (@plain.slice(start, end) is not none)
-  claim if result is some(edited) { edited.is_edit_of(self, start, end, by, as_is) }
+  claim if result is some(edited) { edited.is_splice_of(self, start, end, by, as_is) }
 
   if @plain.slice(start, end) is none { return none }
   @splice(start, end, by, as_is)
@@ -73,7 +73,7 @@ inline fn Annotated.splice(
   by: Annotated<A>,
   as_is: Bool = false,
 ) -> Annotated<A> {
-  claim if @is_range(start, end) { result.is_edit_of(self, start, end, by, as_is) }
+  claim if @is_range(start, end) { result.is_splice_of(self, start, end, by, as_is) }
 
   var reader = Reader<A> {}
   var spliced = @excerpt(edit reader, 0, start)
