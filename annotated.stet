@@ -21,6 +21,7 @@ part meaning
 part replacing
 part replacing_ranges
 part tagging
+part meaning/internals
 part proofs/casing_lemmas
 part proofs/lemmas
 part proofs/replacing_lemmas

@@ -1,4 +1,4 @@
-// The definitions that the package's claims are written in. None of this is compiled.
+// The definitions that the public calls' claims are written in. None of this is compiled.
 
 part of annotated
 
@@ -514,68 +514,7 @@ pub spec fn layers_of_events<A: Equal + Copy + Owned>(events: [Event<A>]) -> [[A
   if last is :text(plain) { before + uniform(left_open(events), plain.size) } else { before }
 }
 
-spec fn first_layers<A: Equal + Copy + Owned>(runs: [Run<A>], count: Int) -> [[A]] {
-  claim result.size == max(count, 0)
-  claim every position in 0..count { result[position] == open_at(runs, position) }
-
-  if count <= 0 { [] } else { first_layers(runs, count - 1) + [open_at(runs, count - 1)] }
-}
-
-// The annotations of the last of these runs.
-spec fn open_after<A: Equal + Copy + Owned>(runs: [Run<A>]) -> [A] {
-  last = runs.last() else return []
-  before = open_after(runs[..runs.size - 1])
-  before[..min(last.kept, before.size)] + last.opened
-}
-
-// The annotations of the last run that starts at or before `position`.
-spec fn open_at<A: Equal + Copy + Owned>(runs: [Run<A>], position: Int) -> [A] {
-  last = runs.last() else return []
-  if last.start <= position { open_after(runs) } else { open_at(runs[..runs.size - 1], position) }
-}
-
-// Whether the runs cover a text of this size in order, and keep only annotations that are open.
-spec fn is_cover<A: Equal + Copy + Owned>(runs: [Run<A>], size: Int) -> Bool {
-  (if runs.size == 0 { size == 0 } else { runs[0].start == 0 })
-    and (every run in runs { run.start < size })
-    and (every j in 0..runs.size {
-      every i in 0..j { runs[i].start < runs[j].start }
-    })
-    and every i, run in runs { run.kept <= open_after(runs[..i]).size }
-}
-
-// Whether no run closes an annotation only to open an equal one in its place. The two sides are
-// equal, unless a run keeps an annotation that isn't equal to itself.
-spec fn keeps_all_it_can<A: Equal + Copy + Owned>(runs: [Run<A>]) -> Bool {
-  every i, run in runs {
-    run.kept >= common_depth(open_after(runs[..i]), open_after(runs[..i + 1]))
-  }
-}
-
-// Whether each run after the first closes or opens something.
-spec fn each_run_differs<A: Equal + Copy + Owned>(runs: [Run<A>]) -> Bool {
-  every i in 1..runs.size {
-    runs[i].kept < open_after(runs[..i]).size or runs[i].opened.size > 0
-  }
-}
-
 // Whether `slice` accepts start..end.
 pub spec fn Annotated.is_range(self, start: Int, end: Int) -> Bool {
   start <= end and @plain.is_boundary(start) and @plain.is_boundary(end)
-}
-
-// Whether the reader is on these runs, and hasn't passed `position`.
-spec fn Reader.can_reach(self, runs: [Run<A>], position: Int) -> Bool {
-  @next_run <= runs.size
-    and @open == open_after(runs[..@next_run])
-    and (@next_run == 0 or runs[@next_run - 1].start <= position)
-}
-
-spec fn Reader.is_at(self, runs: [Run<A>], position: Int) -> Bool {
-  @can_reach(runs, position) and (@next_run == runs.size or position < runs[@next_run].start)
-}
-
-// Whether the reader can go on writing to `output`, from `position`.
-spec fn Reader.can_continue(self, output: Annotated<A>, runs: [Run<A>], position: Int) -> Bool {
-  @can_reach(runs, position) and @open[..@written].is_prefix_of(output.open_at_end)
 }

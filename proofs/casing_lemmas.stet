@@ -143,19 +143,6 @@ proof fn range_is_moved(letter_case: LetterCase, plain: Str, start: Int, end: In
   no_character_vanishes(letter_case, plain.bytes[start..end])
 }
 
-// Whether these are the first runs of `source`, each at the position that its start moves to.
-spec fn are_moved<A: Equal + Copy + Owned>(
-  runs: [Run<A>],
-  source: Annotated<A>,
-  letter_case: LetterCase,
-) -> Bool {
-  runs.size <= source.runs.size and every i, run in runs {
-    run.start == moved(letter_case, source.plain, source.runs[i].start)
-      and run.kept == source.runs[i].kept
-      and run.opened == source.runs[i].opened
-  }
-}
-
 proof fn same_runs_are_open<A: Equal + Copy + Owned>(
   first: [Run<A>],
   at: Int,

@@ -12,39 +12,6 @@ proof fn unpicked_keeps_prefix<A: Equal + Copy + Owned>(
   claim annotations[..count].is_prefix_of(unpicked(annotations, is_picked))
 }
 
-// Whether the spans are right for the text before `position`. Those that haven't ended by then last
-// to the end of the text, and `open` has their indexes.
-spec fn Annotated.is_listed(self, spans: [Span<A>], open: [Size], position: Int) -> Bool {
-  0 <= position <= @plain.size
-    and (every at in 0..position { annotations_over(spans, at) == @layers()[at] })
-    and spans_nest(spans)
-    and have_their_depths(spans)
-    and (every span in spans { @is_range(span.range.start, span.range.end) and @opens(span) })
-    and are_open(spans, open, position, @plain.size)
-}
-
-spec fn are_open<A: Equal + Copy + Owned>(
-  spans: [Span<A>],
-  open: [Size],
-  position: Int,
-  size: Int,
-) -> Bool {
-  (every depth, i in open {
-    i < spans.size and spans[i].range.end == size and spans[i].depth == depth
-  })
-    and (every j in 0..open.size {
-      every i in 0..j { open[i] < open[j] }
-    })
-    and every i, span in spans {
-      span.range.start <= position
-        and if span.range.end == size {
-          open.get(span.depth) == i
-        } else {
-          span.range.end <= position
-        }
-    }
-}
-
 proof fn same_spans_cover<A: Equal + Copy + Owned>(
   first: [Span<A>],
   at: Int,
@@ -174,55 +141,6 @@ proof fn run_keeps_listed<A: Equal + Copy + Owned>(
   } by {
     same_spans_cover(spans, at, spans, start)
   }
-}
-
-spec fn are_sorted<A: Equal + Copy + Owned>(entries: [Entry<A>]) -> Bool {
-  every j in 0..entries.size {
-    every i in 0..j { entries[i].range.start <= entries[j].range.start }
-  }
-}
-
-// Whether the entries are ranges of `plain` that nest, and are in the order that they open.
-spec fn entries_nest<A: Equal + Copy + Owned>(entries: [Entry<A>], plain: Str) -> Bool {
-  (every entry in entries {
-    entry.range.start <= entry.range.end
-      and plain.is_boundary(entry.range.start)
-      and plain.is_boundary(entry.range.end)
-  })
-    and every j in 0..entries.size {
-      every i in 0..j { entries[i].range.nests_with(entries[j].range) }
-    }
-}
-
-// Whether each entry contains all those after it.
-spec fn is_chain<A: Equal + Copy + Owned>(entries: [Entry<A>]) -> Bool {
-  every j in 0..entries.size {
-    every i in 0..j { entries[i].range.contains(entries[j].range) }
-  }
-}
-
-// Whether the first `old_count` and `new_count` annotations go outside all the rest.
-spec fn is_cut<A: Equal + Copy + Owned>(
-  olds: [Entry<A>],
-  old_count: Int,
-  news: [Entry<A>],
-  new_count: Int,
-  innermost: Bool,
-) -> Bool {
-  0 <= old_count <= olds.size
-    and 0 <= new_count <= news.size
-    and (every i in 0..old_count {
-      every j in new_count..news.size { is_inside(news[j].range, olds[i].range, innermost) }
-    })
-    and every i in old_count..olds.size {
-      every j in 0..new_count { not is_inside(news[j].range, olds[i].range, innermost) }
-    }
-}
-
-spec fn Sweep.is_at(self, entries: [Entry<A>], position: Int) -> Bool {
-  @next <= entries.size
-    and @open == covering(entries, position)
-    and every i, entry in entries { (i < @next) == (entry.range.start <= position) }
 }
 
 proof fn interleaved_splits<A: Equal + Copy + Owned>(
@@ -530,49 +448,4 @@ proof fn stays_whole<A: Equal + Copy + Owned>(
   }
 
   common_prefix_is_shared(path, layers[range.start..range.end])
-}
-
-// A Span whose numbers have no limits, so that a spec function can build one.
-spec data Listed<A: Equal + Copy + Owned> { annotation: A, start: Int, end: Int, depth: Int }
-
-spec fn as_listed<A: Equal + Copy + Owned>(spans: [Span<A>]) -> [Listed<A>] {
-  spans.map(span => Listed {
-    annotation: span.annotation,
-    start: span.range.start,
-    end: span.range.end,
-    depth: span.depth,
-  })
-}
-
-// What `spans` gives for these runs, in a text of this size.
-spec fn listing<A: Equal + Copy + Owned>(runs: [Run<A>], size: Int) -> [Listed<A>] {
-  last = runs.last() else return []
-  closed_at(listing(runs[..runs.size - 1], size), last.kept, last.start, size)
-    + opened_by(last, last.opened.size, size)
-}
-
-// The spans, with those that are open and aren't among the first `kept` ended at `position`.
-spec fn closed_at<A: Equal + Copy + Owned>(
-  spans: [Listed<A>],
-  kept: Int,
-  position: Int,
-  size: Int,
-) -> [Listed<A>] {
-  spans.map(span => if span.end == size and span.depth >= kept {
-    Listed { ..span, end: position }
-  } else {
-    span
-  })
-}
-
-// The first `count` spans that a run opens.
-spec fn opened_by<A: Equal + Copy + Owned>(run: Run<A>, count: Int, size: Int) -> [Listed<A>] {
-  require 0 <= count <= run.opened.size
-
-  range_list(0, count).map(i => Listed {
-    annotation: run.opened[i],
-    start: run.start,
-    end: size,
-    depth: run.kept + i,
-  })
 }

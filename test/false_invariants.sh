@@ -8,7 +8,7 @@ package=$PWD
 work=$(mktemp -d)
 trap 'rm -rf "$work"' EXIT
 
-cp -R ./*.stet demo proofs test tests "$work"
+cp -R ./*.stet demo meaning proofs test tests "$work"
 cd "$work"
 
 # Takes a function's name, the start of one of its invariants, and a false start to put there.
