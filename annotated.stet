@@ -17,11 +17,17 @@ part cutting
 part events
 part interleaving
 part layout
-part meaning
 part replacing
 part replacing_ranges
 part tagging
+part meaning/casing
+part meaning/cutting
+part meaning/events
 part meaning/internals
+part meaning/layout
+part meaning/replacing
+part meaning/tagging
+part meaning/text
 part proofs/casing_lemmas
 part proofs/lemmas
 part proofs/replacing_lemmas

@@ -1,0 +1,143 @@
+// The definitions behind the claims about listing annotations, putting them on and taking them off.
+
+part of annotated
+
+// --- Listing ---
+
+// The annotations of the spans that cover a position, in the list's order.
+pub spec fn annotations_over<A: Equal + Copy + Owned>(spans: [Span<A>], position: Int) -> [A] {
+  last = spans.last() else return []
+  before = annotations_over(spans[..spans.size - 1], position)
+  if last.range.covers(position) { before + [last.annotation] } else { before }
+}
+
+// Whether a range that opens later is either after this one or within it.
+pub spec fn Range.nests_with(self, later: Range) -> Bool {
+  @start <= later.start and (@end <= later.start or later.end <= @end)
+}
+
+// Whether the spans nest, and are in the order that they open.
+pub spec fn spans_nest<A: Equal + Copy + Owned>(spans: [Span<A>]) -> Bool {
+  every j in 0..spans.size {
+    every i in 0..j { spans[i].range.nests_with(spans[j].range) }
+  }
+}
+
+// Whether each span's depth is the number that are open when it opens.
+pub spec fn have_their_depths<A: Equal + Copy + Owned>(spans: [Span<A>]) -> Bool {
+  every i, span in spans {
+    span.depth == annotations_over(spans[..i], span.range.start).size
+  }
+}
+
+// Whether the span covers some text, and doesn't just carry on an annotation of the byte before it.
+pub spec fn Annotated.opens(self, span: Span<A>) -> Bool {
+  start = span.range.start
+  0 <= start < span.range.end <= @plain.size
+    and (start == 0 or span.depth >= common_depth(@layers()[start - 1], @layers()[start]))
+}
+
+// --- Putting on ---
+
+// Whether the ranges overlap, and neither contains the other.
+pub spec fn Range.crosses(self, other: Range) -> Bool {
+  max(@start, other.start) < min(@end, other.end)
+    and not @contains(other)
+    and not other.contains(self)
+}
+
+pub spec fn none_cross<A: Equal + Copy + Owned>(entries: [Entry<A>]) -> Bool {
+  every first in entries {
+    every second in entries { not first.range.crosses(second.range) }
+  }
+}
+
+// Whether `order` has each entry's index once: by start, then widest first, then as in the list.
+pub spec fn is_opening_order<A: Equal + Copy + Owned>(entries: [Entry<A>], order: [Int]) -> Bool {
+  order.size == entries.size
+    and (every index in order { 0 <= index < entries.size })
+    and (every index in 0..entries.size { order.has(index) })
+    and every j in 0..order.size {
+      every i in 0..j {
+        earlier = entries[order[i]].range
+        later = entries[order[j]].range
+        earlier.start < later.start
+          or (earlier.start == later.start and earlier.end > later.end)
+          or (earlier == later and order[i] < order[j])
+      }
+    }
+}
+
+pub spec fn in_order<A: Equal + Copy + Owned>(entries: [Entry<A>], order: [Int]) -> [Entry<A>] {
+  require every index in order { 0 <= index < entries.size }
+
+  order.map(index => entries[index])
+}
+
+pub spec fn entries_of<A: Equal + Copy + Owned>(spans: [Span<A>]) -> [Entry<A>] {
+  spans.map(span => Entry { annotation: span.annotation, range: span.range })
+}
+
+// The entries that cover a position, in the list's order.
+pub spec fn covering<A: Equal + Copy + Owned>(entries: [Entry<A>], position: Int) -> [Entry<A>] {
+  claim every entry in result { entry.range.covers(position) and entries.has(entry) }
+
+  last = entries.last() else return []
+  before = covering(entries[..entries.size - 1], position)
+  if last.range.covers(position) { before + [last] } else { before }
+}
+
+// Whether a new annotation belongs inside an old one, on a character that they both cover.
+pub spec fn is_inside(added: Range, existing: Range, innermost: Bool) -> Bool {
+  innermost or not added.contains(existing)
+}
+
+// One character's old and new annotations, merged without changing the order of either.
+pub spec fn interleaved<A: Equal + Copy + Owned>(
+  olds: [Entry<A>],
+  news: [Entry<A>],
+  innermost: Bool,
+) -> [A] {
+  decreases olds.size + news.size
+  claim result.size == olds.size + news.size
+
+  if news.last() is some(added)
+      and (olds.size == 0 or is_inside(added.range, olds[olds.size - 1].range, innermost)) {
+    return interleaved(olds, news[..news.size - 1], innermost) + [added.annotation]
+  }
+
+  existing = olds.last() else return []
+  interleaved(olds[..olds.size - 1], news, innermost) + [existing.annotation]
+}
+
+// Whether `whole` has all of `part` in the same order, perhaps with others among them.
+pub spec fn is_subsequence<A: Equal>(part: [A], whole: [A]) -> Bool {
+  decreases whole.size
+
+  wanted = part.last() else return true
+  last = whole.last() else return false
+  is_subsequence(part, whole[..whole.size - 1])
+    or (wanted == last and is_subsequence(part[..part.size - 1], whole[..whole.size - 1]))
+}
+
+// --- Taking off ---
+
+// The annotations that aren't picked, in the order that they had.
+pub spec fn unpicked<A: Equal + Copy + Owned>(
+  annotations: [A],
+  is_picked: pure fn(A) -> Bool,
+) -> [A] {
+  annotations.filter(annotation => not is_picked(annotation))
+}
+
+// The layers, each without its picked annotations.
+pub spec fn unpicked_layers<A: Equal + Copy + Owned>(
+  layers: [[A]],
+  is_picked: pure fn(A) -> Bool,
+) -> [[A]] {
+  claim result.size == layers.size
+  claim every i in 0..layers.size { result[i] == unpicked(layers[i], is_picked) }
+
+  last = layers.last() else return []
+  unpicked_layers(layers[..layers.size - 1], is_picked) + [unpicked(last, is_picked)]
+}
