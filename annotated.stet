@@ -17,6 +17,7 @@ part cutting
 part events
 part interleaving
 part layout
+part ranges
 part replacing
 part replacing_ranges
 part tagging
@@ -67,20 +68,6 @@ pub proof fn equal_means_same_content<A: Equal + Copy + Owned>(
 // It has the first `kept` annotations of the run before it, and then those in `opened`. A full list
 // in each run would make deeply nested text quadratic in size.
 data Run<A: Equal + Copy + Owned> { start: Size, kept: Size, opened: List<A> }
-
-// The byte offsets from `start` up to, but not including, `end`.
-pub data Range { start: Int, end: Int }
-
-pub fn Range.new(start: Int, end: Int) -> Range { Range { start, end } }
-
-// `slice` would refuse the range at this index of a list.
-pub data BadRange { index: Size }
-
-BadRange is Shown {
-  fn text(self) -> Text {
-    "range {@index} is backward, outside the text or inside a character"
-  }
-}
 
 // Makes a text that has no annotations.
 pub fn Annotated.new(plain: Str = "") -> Annotated<A> {
@@ -204,10 +191,6 @@ fn Annotated.push_run(edit self, plain: Str, kept: Size, opened: [A]) {
   @open_at_end.truncate(run.kept)
   @open_at_end.extend(run.opened)
   @runs.push(run)
-}
-
-fn Annotated.can_slice(self, range: Range) -> Bool {
-  @plain.slice(range.start, range.end) is not none
 }
 
 fn Annotated.run_end(self, index: Size) -> Size { @runs.get(index + 1)?.start else @plain.size }

@@ -8,7 +8,7 @@ pub fn Annotated.slice(self, start: Int, end: Int) -> Annotated<A>? {
   claim (result is not none) == (@plain.slice(start, end) is not none)
   claim if result is some(excerpt) { excerpt.is_range_of(self, start, end) }
 
-  if @plain.slice(start, end) is none { return none }
+  if not @can_slice(Range(start, end)) { return none }
   var reader = Reader<A> {}
   @excerpt(edit reader, start, end)
 }
@@ -23,7 +23,7 @@ pub fn Annotated.slices(self, ranges: [Range]) -> List<Annotated<A>> fails BadRa
       and every i, range in ranges { result[i].is_range_of(self, range.start, range.end) }
   }
 
-  if ranges.find_where(range => not @can_slice(range)) is some(index) { fail BadRange { index } }
+  @check_ranges(ranges, range => range)
 
   var excerpts = List.filled(ranges.size, Annotated<A>.new()), reader = Reader<A> {}
   order = ranges.sorted_indexes((first, second) => first.start < second.start)

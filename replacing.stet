@@ -62,7 +62,7 @@ pub fn Annotated.replace_range(
   claim (result is not none) == (@plain.slice(start, end) is not none)
   claim if result is some(edited) { edited.is_splice_of(self, start, end, by, as_is) }
 
-  if @plain.slice(start, end) is none { return none }
+  if not @can_slice(Range(start, end)) { return none }
   @splice(start, end, by, as_is)
 }
 

@@ -42,10 +42,7 @@ pub fn Annotated.replace_ranges(
     result.layers() == edited_layers(@layers(), sorted, @plain.size, as_is)
   }
 
-  if replacements.find_where(replacement => not @can_slice(replacement.range)) is some(index) {
-    fail BadRange { index }
-  }
-
+  @check_ranges(replacements, replacement => replacement.range)
   order = replacing_order(replacements)
   if find_clash(replacements, order) is some(clash) { fail clash }
 

@@ -104,10 +104,7 @@ pub fn Annotated.annotate_ranges(self, entries: [Entry<A>], innermost: Bool = fa
     }
   }
 
-  if entries.find_where(entry => not @can_slice(entry.range)) is some(index) {
-    fail BadRange { index }
-  }
-
+  @check_ranges(entries, entry => entry.range)
   order = opening_order(entries)
   if find_overlap(entries, order) is some(overlap) { fail overlap }
   existing = @spans().map(span => span.entry())
