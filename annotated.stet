@@ -18,8 +18,10 @@ part events
 part interleaving
 part layout
 part ranges
+part reader
 part replacing
 part replacing_ranges
+part searching
 part tagging
 part meaning/casing
 part meaning/cutting
@@ -27,6 +29,7 @@ part meaning/events
 part meaning/internals
 part meaning/layout
 part meaning/replacing
+part meaning/searching
 part meaning/tagging
 part meaning/text
 part proofs/casing_lemmas
