@@ -15,14 +15,15 @@ import unicode/forms
 part casing
 part cutting
 part events
-part interleaving
 part layout
+part listing
 part ranges
 part reader
 part replacing
 part replacing_ranges
 part searching
 part tagging
+part untagging
 part meaning/casing
 part meaning/cutting
 part meaning/events

@@ -1,16 +1,10 @@
-// Lists a text's annotations, puts more on and takes some off, all by range.
+// Puts annotations on ranges of a text. annotate_ranges sorts the new ones, checks that they nest,
+// and then sweeps along them and the old ones together.
 
 part of annotated
 
-// An annotation of a text, from where `render` opens it to where it closes it. Its depth is the
-// number of annotations around it.
-pub data Span<A: Equal + Copy + Owned> { annotation: A, range: Range, depth: Size }
-
 // An annotation to put on a range.
 pub data Entry<A: Equal + Copy + Owned> { annotation: A, range: Range }
-
-// Returns the entry that would put this annotation back.
-pub fn Span.entry(self) -> Entry<A> { Entry { annotation: @annotation, range: @range } }
 
 // The entries at these indexes overlap, and neither contains the other. The lower index is first.
 pub data Overlap { first: Size, second: Size }
@@ -19,63 +13,6 @@ Overlap is Shown {
   fn text(self) -> Text {
     "ranges {@first} and {@second} overlap, and neither contains the other"
   }
-}
-
-// Returns the text's annotations, in the order that they open.
-pub fn Annotated.spans(self) -> List<Span<A>> {
-  claim every position, layer in @layers() { annotations_over(result, position) == layer }
-  claim spans_nest(result) and have_their_depths(result)
-  claim every span in result { @is_range(span.range.start, span.range.end) and @opens(span) }
-
-  // This lets a proof compare the spans of two texts whose runs are alike.
-  claim as_listed(result) == listing(@runs, @plain.size)
-
-  // `open` holds indexes in `spans`. A span lasts to the end of the text until a run closes it.
-  var spans = List<Span<A>>(), open = List<Size>()
-  for index, run in @runs {
-    spec done = if index < @runs.size { @runs[index].start } else { @plain.size }
-
-    invariant @is_listed(spans, open, done)
-    invariant every span in spans { span.range.start < done }
-    invariant as_listed(spans) == listing(@runs[..index], @plain.size)
-    invariant if index < @runs.size {
-      annotations_over(spans, done) == open_after(@runs[..index])
-        and open.size == open_after(@runs[..index]).size
-    }
-
-    while open.size > run.kept and open.pop() is some(closed) {
-      invariant @is_listed(spans, open, run.start)
-      invariant every span in spans { span.range.start < run.start }
-      invariant run.kept <= open.size <= open_after(@runs[..index]).size
-      invariant annotations_over(spans, run.start) == open_after(@runs[..index])[..open.size]
-      invariant as_listed(spans)
-        == closed_at(listing(@runs[..index], @plain.size), open.size, run.start, @plain.size)
-
-      spec before = spans
-      spans[closed].range.end = run.start
-      proof closing_keeps_listed(self, before, spans, open, closed, run.start)
-    }
-
-    for count, annotation in run.opened {
-      invariant @is_listed(spans, open, run.start) and open.size == run.kept + count
-      invariant annotations_over(spans, run.start)
-        == open_after(@runs[..index])[..run.kept] + run.opened[..count]
-      invariant as_listed(spans)
-        == closed_at(listing(@runs[..index], @plain.size), run.kept, run.start, @plain.size)
-          + opened_by(run, count, @plain.size)
-
-      spec before = spans
-      spec was_open = open
-      spans.push(Span { annotation, range: Range(run.start, @plain.size), depth: open.size })
-      open.push(spans.size - 1)
-      proof run_opens(self, index, spans[spans.size - 1])
-      proof opening_keeps_listed(self, before, was_open, spans, open, run.start)
-    }
-
-    proof run_keeps_listed(self, spans, open, index, @run_end(index))
-  }
-
-  spans
 }
 
 // Returns a copy that has each entry's annotation on its range. The entries may come in any order,
@@ -112,6 +49,8 @@ pub fn Annotated.annotate_ranges(self, entries: [Entry<A>], innermost: Bool = fa
   prove entries_nest(added, @plain)
   interleave_text(@plain, existing, added, innermost)
 }
+
+// --- Laws ---
 
 // Putting annotations on leaves each character with all that it had, in the same order.
 pub proof fn old_annotations_are_kept<A: Equal + Copy + Owned>(
@@ -179,96 +118,242 @@ pub proof fn spans_rebuild_the_text<A: Equal + Copy + Owned>(text: Annotated<A>,
   }
 }
 
-// Returns a copy in which each character in `range`, or in the whole text if that's left out, has
-// lost the annotations that `is_picked` picks. It returns none if `slice` would refuse the range.
-pub fn Annotated.unannotate(
-  self,
-  is_picked: pure fn(A) -> Bool,
-  range: Range? = none,
-) -> Annotated<A>? {
-  spec start = range?.start else 0
-  spec end = range?.end else @plain.size
-  claim (result is not none) == @is_range(start, end)
-  claim if result is some(edited) {
-    before = @layers()
-    edited.plain == @plain
-      and edited.layers()
-        == before[..start] + unpicked_layers(before[start..end], is_picked) + before[end..]
-  }
+// --- Sorting and checking the new annotations ---
 
-  within = range else Range(0, @plain.size)
-  if not @can_slice(within) { return none }
-  if within.start == within.end { return self }
+// Returns the entries' indexes in the order that they open. Ties stay in the list's order.
+fn opening_order<A: Equal + Copy + Owned>(entries: [Entry<A>]) -> List<Int> {
+  claim is_opening_order(entries, result)
 
-  var reader = Reader<A> {}
-  var edited = @excerpt(edit reader, 0, within.start)
-  edited.append_unpicked(self, edit reader, within.start, within.end, is_picked)
-  edited.append_range(self, edit reader, within.end, @plain.size)
-  edited
+  entries.sorted_indexes((first, second) => first.range.opens_before(second.range))
 }
 
-// Appends start..end of `source`, without the picked annotations. The reader mustn't have passed
-// `start`.
-inline fn Annotated.append_unpicked(
-  edit self,
-  source: Annotated<A>,
-  edit reader: Reader<A>,
-  start: Int,
-  end: Int,
-  is_picked: pure fn(A) -> Bool,
-) {
-  spec is_ready =
-    source.is_range(start, end) and (old reader).can_continue(old self, source.runs, start)
-  claim if is_ready { reader.can_continue(self, source.runs, end) }
-  claim if is_ready { @plain == old @plain + source.plain.bytes[start..end] }
-  claim if is_ready {
-    @layers() == (old self).layers() + unpicked_layers(source.layers()[start..end], is_picked)
+fn Range.opens_before(self, other: Range) -> Bool {
+  @start < other.start or (@start == other.start and @end > other.end)
+}
+
+// Returns two entries that overlap with neither containing the other, if there are any. It runs
+// before the text is built, which could take far longer than reading the entries.
+inline fn find_overlap<A: Equal + Copy + Owned>(entries: [Entry<A>], order: [Int]) -> Overlap? {
+  spec is_ready = is_opening_order(entries, order)
+    and every entry in entries { entry.range.start <= entry.range.end }
+  claim if is_ready and result is none { none_cross(entries) }
+  claim if is_ready and result is some(Overlap { first, second }) {
+    first < second < entries.size and entries[first].range.crosses(entries[second].range)
   }
 
-  // Across each end of the range, only the annotations outside the first picked one stay open.
-  reader.written = reader.open[..reader.written].find_where(is_picked) else reader.written
+  // `open` holds the indexes of the entries that haven't ended yet, outermost first.
+  var open = List<Int>()
+  for done, index in order {
+    invariant every i in open { order[..done].has(i) }
 
-  // Of the reader's first n annotations, left[n] aren't picked.
-  var left = List.filled_by(reader.written + 1, count => count), at = start
-  while at < end {
-    decreases end - at
     invariant if is_ready {
-      start <= at <= end and source.plain.is_boundary(at) and reader.can_reach(source.runs, at)
+      every j in 0..done {
+        every i in 0..j { entries[order[i]].range.nests_with(entries[order[j]].range) }
+      }
     }
 
-    invariant left.size == reader.written + 1
-    invariant every n, count in left { count == unpicked(reader.open[..n], is_picked).size }
+    range = entries[index].range
+    while open.last() is some(last) and entries[last].range.end <= range.start {
+      invariant if is_ready {
+        every j in 0..open.size {
+          every i in 0..j { entries[open[j]].range.end <= entries[open[i]].range.end }
+        }
+      }
+
+      invariant if is_ready {
+        every i in order[..done] { open.has(i) or entries[i].range.end <= range.start }
+      }
+
+      _ = open.pop()
+    }
+
+    if open.last() is some(outer) and entries[outer].range.end < range.end {
+      return Overlap { first: min(outer, index), second: max(outer, index) }
+    }
+
+    open.push(index)
+  }
+
+  none
+}
+
+// --- Interleaving them with the old ones ---
+
+// Builds a text from two lists of entries. Each of them nests, and is in the order that it opens.
+inline fn interleave_text<A: Equal + Copy + Owned>(
+  plain: Str,
+  existing: [Entry<A>],
+  added: [Entry<A>],
+  innermost: Bool,
+) -> Annotated<A> {
+  spec is_ready = entries_nest(existing, plain) and entries_nest(added, plain)
+  claim if is_ready { result.plain == plain }
+  claim if is_ready {
+    every position, layer in result.layers() {
+      layer == interleaved(covering(existing, position), covering(added, position), innermost)
+    }
+  }
+
+  var text = Annotated<A>.new(), olds = Sweep<A> {}, news = Sweep<A> {}, at = 0
+  while at < plain.size {
+    decreases plain.size - at
+    invariant if is_ready { plain.is_boundary(at) and text.plain == plain.bytes[..at] }
+    invariant if is_ready { olds.is_at(existing, at - 1) and news.is_at(added, at - 1) }
     invariant if is_ready {
-      unpicked(reader.open[..reader.written], is_picked).is_prefix_of(@open_at_end)
+      text.open_at_end == interleaved(olds.open, news.open, innermost)
     }
 
-    invariant if is_ready { @plain == old @plain + source.plain.bytes[start..at] }
     invariant if is_ready {
-      @layers() == (old self).layers() + unpicked_layers(source.layers()[start..at], is_picked)
+      every position, layer in text.layers() {
+        layer == interleaved(covering(existing, position), covering(added, position), innermost)
+      }
     }
 
-    reader.seek(source.runs, at)
-    left.truncate(reader.written + 1)
-    kept = left[reader.written]
-    var opened = List<A>()
-    for depth in reader.written..reader.open.size {
-      invariant left.size == depth + 1
-      invariant every n, count in left { count == unpicked(reader.open[..n], is_picked).size }
-      invariant unpicked(reader.open[..depth], is_picked)
-        == unpicked(reader.open[..reader.written], is_picked) + opened
-
-      if not is_picked(reader.open[depth]) { opened.push(reader.open[depth]) }
-      left.push(kept + opened.size)
+    spec were_old = olds.open
+    spec were_new = news.open
+    proof if is_ready {
+      covering_is_a_chain(existing, plain, at - 1)
+      covering_is_a_chain(added, plain, at - 1)
+      covering_is_a_chain(existing, plain, at)
+      covering_is_a_chain(added, plain, at)
     }
 
-    stop = min(end, source.run_end(reader.next_run - 1))
-    proof if is_ready { run_is_uniform(source, reader.next_run - 1, at, stop) }
-    @push_run(source.plain[at..stop], kept, opened)
-    reader.written = reader.open.size
+    // An old annotation stays open until it ends. A new one also closes when it's inside an old one
+    // that ends here, or has to go inside one that starts here.
+    (old_kept, new_lasting) = (olds.count_lasting(at), news.count_lasting(at))
+    new_unbroken =
+      count_outside(news.open[..new_lasting], olds.open.get(old_kept)?.range, innermost)
+    olds.advance(existing, old_kept, at)
+    news.advance(added, new_lasting, at)
+    new_kept = count_outside(news.open[..new_unbroken], olds.open.get(old_kept)?.range, innermost)
+
+    stop = min(olds.next_change(existing, plain.size), news.next_change(added, plain.size))
+    opened = interleave(olds.open[old_kept..], news.open[new_kept..], innermost)
+    proof if is_ready {
+      interleaved_splits(were_old, old_kept, were_new, new_kept, innermost)
+      interleaved_splits(olds.open, old_kept, news.open, new_kept, innermost)
+      sweep_stays(olds, existing, plain, at, stop)
+      sweep_stays(news, added, plain, at, stop)
+    }
+
+    text.push_run(plain[at..stop], old_kept + new_kept, opened)
     at = stop
   }
 
-  spec written = reader.open[..reader.written]
-  reader.written = reader.open[..reader.written].find_where(is_picked) else reader.written
-  proof unpicked_keeps_prefix(written, reader.written, is_picked)
+  text
+}
+
+// Whether a new annotation goes inside an old one, on a character that they both cover.
+fn goes_inside(added: Range, existing: Range, innermost: Bool) -> Bool {
+  innermost or existing.start < added.start or existing.end > added.end
+}
+
+// Returns how many of these nested new annotations go outside an old one, or all if there's none.
+// It counts from the innermost, so that it only visits those that will have to be opened again.
+fn count_outside<A: Equal + Copy + Owned>(
+  news: [Entry<A>],
+  existing: Range?,
+  innermost: Bool,
+) -> Size {
+  claim result <= news.size
+  claim if existing is some(range) {
+    (result == 0 or not is_inside(news[result - 1].range, range, innermost))
+      and every i in result..news.size { is_inside(news[i].range, range, innermost) }
+  } else {
+    result == news.size
+  }
+
+  range = existing else return news.size
+  var count = news.size
+  while count > 0 and goes_inside(news[count - 1].range, range, innermost) { count -= 1 }
+  count
+}
+
+// Merges the old and new annotations of one character, outermost first.
+fn interleave<A: Equal + Copy + Owned>(
+  olds: [Entry<A>],
+  news: [Entry<A>],
+  innermost: Bool,
+) -> List<A> {
+  spec is_ready = is_chain(olds) and is_chain(news)
+  claim if is_ready { result == interleaved(olds, news, innermost) }
+
+  var merged = List<A>(), placed = 0
+  for done, existing in olds {
+    invariant if is_ready { is_cut(olds, done, news, placed, innermost) }
+    invariant if is_ready {
+      merged == interleaved(olds[..done], news[..placed], innermost)
+    }
+
+    while placed < news.size and not goes_inside(news[placed].range, existing.range, innermost) {
+      invariant if is_ready { is_cut(olds, done, news, placed, innermost) }
+
+      merged.push(news[placed].annotation)
+      placed += 1
+    }
+
+    merged.push(existing.annotation)
+  }
+
+  for index in placed..news.size {
+    invariant if is_ready { merged == interleaved(olds, news[..index], innermost) }
+
+    merged.push(news[index].annotation)
+  }
+
+  merged
+}
+
+// --- Sweeping along a list of entries ---
+
+// A place in a list of entries that nest, and are in the order that they open.
+type Sweep<A: Equal + Copy + Owned> {
+  next: Size = 0,
+  // The entries that cover that place, outermost first.
+  open: List<Entry<A>> = [],
+}
+
+// Returns how many of the open entries carry on past `position`.
+fn Sweep.count_lasting(self, position: Int) -> Size {
+  claim result <= @open.size
+  claim result == 0 or position < @open[result - 1].range.end
+  claim every i in result..@open.size { @open[i].range.end <= position }
+
+  var count = @open.size
+  while count > 0 and @open[count - 1].range.end <= position { count -= 1 }
+  count
+}
+
+// Moves to `position`, where the first `lasting` of the open entries carry on.
+fn Sweep.advance(edit self, entries: [Entry<A>], lasting: Size, position: Int) {
+  spec is_ready = (old self).is_at(entries, position - 1)
+    and are_sorted(entries)
+    and every i, entry in old @open { (i < lasting) == (position < entry.range.end) }
+  require lasting <= @open.size
+  claim if is_ready { @is_at(entries, position) }
+  claim lasting <= @open.size and @open[..lasting] == (old @open)[..lasting]
+  claim if is_ready {
+    every i in lasting..@open.size { @open[i].range.start == position }
+  }
+
+  // Whatever the entries are, the next change is further on.
+  claim @next >= entries.size or position < entries[@next].range.start
+  claim every i in lasting..@open.size { position < @open[i].range.end }
+
+  proof if is_ready {
+    lasting_cover(self, entries, lasting, position - 1, position)
+  }
+
+  @open.truncate(lasting)
+  while @next < entries.size and entries[@next].range.start <= position {
+    if position < entries[@next].range.end { @open.push(entries[@next]) }
+    @next += 1
+  }
+
+  proof if is_ready { later_entries_miss(entries, @next, position) }
+}
+
+// Returns the next offset at which an entry opens or closes, in a text of this size.
+fn Sweep.next_change(self, entries: [Entry<A>], size: Size) -> Int {
+  min(entries.get(@next)?.range.start else size, @open.last()?.range.end else size)
 }

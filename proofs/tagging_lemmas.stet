@@ -1,4 +1,4 @@
-// Lemmas that the proofs in tagging.stet and interleaving.stet cite.
+// Lemmas that the proofs in listing.stet, tagging.stet and untagging.stet cite.
 
 part of annotated
 

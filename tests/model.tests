@@ -1,5 +1,5 @@
 // A slow, obvious model of annotated text: a list of characters, each with all of its annotations.
-import annotated { Annotated, Range }
+import annotated { Annotated, Range, Span }
 
 // There are few tags and few characters, so that generated neighbors and searches often match.
 pub type Tag = bold | red | link
@@ -143,6 +143,31 @@ fn markup_of_cells(cells: [Cell]) -> Text {
 
   for _, tag in reverse open { output.add("</{tag.name}>") }
   output
+}
+
+// Reads each annotation's range off the events, by looking ahead from its open to its close.
+pub fn rendered_spans(text: Annotated<Tag>) -> List<Span<Tag>> {
+  events = text.render()
+  depths = List.filled_by(
+    events.size + 1,
+    count => events[..count].count(event => event is :open(_))
+      - events[..count].count(event => event is :close(_)),
+  )
+  offsets = List.filled_by(
+    events.size + 1,
+    count => events[..count].sum(event => if event is :text(plain) { plain.size } else { 0 }),
+  )
+
+  var spans = List<Span<Tag>>()
+  for index, event in events {
+    :open(annotation) = event else continue
+    var after = index + 1
+    while depths[after] > depths[index] { after += 1 }
+    range = Range(offsets[index], offsets[after])
+    spans.push(Span { annotation, range, depth: depths[index] })
+  }
+
+  spans
 }
 
 // Expects the text to have just these characters and tags, and to render as they should.

@@ -1,5 +1,5 @@
 // Texts that are written as they render, for tests of exact cases.
-import annotated { Annotated, Event }
+import annotated { Annotated, Entry, Event, Range }
 
 // Reads markup such as "<b>a</b>c".
 pub fn parsed(markup: Str) -> Annotated<Text> {
@@ -25,4 +25,8 @@ pub fn heron() -> Annotated<Text> { parsed("<S><NP>the <N>heron</N></NP> waits</
 
 pub fn in_capitals(text: Annotated<Text>, start: Int, end: Int) -> Annotated<Text> {
   text.slice(start, end)?.upper() else panic("the range is valid")
+}
+
+pub fn entry(annotation: Text, start: Int, end: Int) -> Entry<Text> {
+  Entry { annotation, range: Range(start, end) }
 }

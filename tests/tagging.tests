@@ -1,51 +1,6 @@
-import annotated { Annotated, BadRange, Entry, Overlap, Range, Span }
-import ./model { Cell, Stretch, Tag, expect_cells, offset_of, short_texts, text_of }
-import ./samples { log_line, parsed, sentence }
-
-test "spans gives each annotation's range and depth, in the order that they open" {
-  expect sentence().spans() == [
-    Span<Text> { annotation: "S", range: Range(0, 14), depth: 0 },
-    Span<Text> { annotation: "D", range: Range(0, 3), depth: 1 },
-    Span<Text> { annotation: "N", range: Range(4, 9), depth: 1 },
-    Span<Text> { annotation: "V", range: Range(10, 14), depth: 1 },
-  ]
-
-  expect parsed("the café shut").spans().is_empty()
-  expect parsed("").spans().is_empty()
-}
-
-// Reads each annotation's range off the events, by looking ahead from its open to its close.
-fn rendered_spans(text: Annotated<Tag>) -> List<Span<Tag>> {
-  events = text.render()
-  depths = List.filled_by(
-    events.size + 1,
-    count => events[..count].count(event => event is :open(_))
-      - events[..count].count(event => event is :close(_)),
-  )
-  offsets = List.filled_by(
-    events.size + 1,
-    count => events[..count].sum(event => if event is :text(plain) { plain.size } else { 0 }),
-  )
-
-  var spans = List<Span<Tag>>()
-  for index, event in events {
-    :open(annotation) = event else continue
-    var after = index + 1
-    while depths[after] > depths[index] { after += 1 }
-    range = Range(offsets[index], offsets[after])
-    spans.push(Span { annotation, range, depth: depths[index] })
-  }
-
-  spans
-}
-
-test "spans gives the annotations just as render opens and closes them" (cells: List<Cell>) {
-  expect text_of(cells).spans() == rendered_spans(text_of(cells))
-}
-
-fn entry(annotation: Text, start: Int, end: Int) -> Entry<Text> {
-  Entry { annotation, range: Range(start, end) }
-}
+import annotated { Annotated, BadRange, Entry, Overlap, Range }
+import ./model { Cell, Stretch, Tag, expect_cells, offset_of, rendered_spans, short_texts, text_of }
+import ./samples { entry, log_line, parsed, sentence }
 
 test "a new annotation goes outside the old ones that it covers" {
   expect sentence().annotate_ranges([entry("VP", 10, 14), entry("NP", 0, 9)])
@@ -184,66 +139,5 @@ test "annotate_ranges agrees with the model on every short text, and breaks no o
       expect linked.spans().filter(span => span.annotation != :link).map(span => span.entry())
         == text_of(cells).spans().map(span => span.entry())
     }
-  }
-}
-
-test "unannotate takes the picked annotations off the whole text" {
-  phrased = sentence().annotate_ranges([entry("VP", 10, 14), entry("NP", 0, 9)])
-  expect phrased.unannotate(tag => tag == "NP" or tag == "VP") == sentence()
-  expect parsed("<NP><N>a</N></NP><N>b</N>").unannotate(tag => tag == "NP") == parsed("<N>ab</N>")
-  expect parsed("").unannotate(_ => true) == parsed("")
-}
-
-test "characters outside the range keep their annotations" {
-  expect sentence().unannotate(tag => tag == "S", Range(4, 9))
-    == parsed("<S><D>the</D> </S><N>café</N><S> <V>shut</V></S>")
-}
-
-test "clearing part of a highlight splits the annotations inside it, and no others" {
-  (innermost, expected, phrases) = each(
-    (false, "<NP>the </NP><hit><NP>heron</NP></hit>", 2),
-    (true, "<NP>the <hit>heron</hit></NP>", 1),
-  )
-
-  lit = parsed("<NP>the heron</NP>").annotate_ranges([entry("hit", 0, 9)], innermost)
-  cleared = lit.unannotate(tag => tag == "hit", Range(0, 4)) else panic("the range is valid")
-  expect cleared == parsed(expected)
-  expect cleared.spans().count(span => span.annotation == "NP") == phrases
-}
-
-test "clearing any part of an innermost highlight splits nothing that was there" {
-  text = text_of(each(short_texts()))
-  ranges = [Range(0, 1), Range(0, 2), Range(0, 3), Range(1, 2), Range(1, 3), Range(2, 3)]
-  for range in ranges {
-    lit = text.annotate_ranges([Entry<Tag> { annotation: :link, range }], innermost: true)
-    for part in ranges {
-      cleared = lit.unannotate(tag => tag == :link, part) else panic("the range is valid")
-      expect cleared.spans().filter(span => span.annotation != :link) == text.spans()
-    }
-  }
-}
-
-test "unannotate gives none for a bad range" {
-  bad = each(Range(9, 4), Range(4, 8), Range(8, 8), Range(0, 15), Range(Int.min_value(), 0))
-  expect sentence().unannotate(tag => tag == "S", bad) is none
-}
-
-fn expect_taken_off(cells: [Cell], picked: [Tag], start: Int, end: Int) {
-  stripped = cells.map(cell => Cell { ..cell, tags: cell.tags.filter(tag => not picked.has(tag)) })
-  range = Range(offset_of(cells, start), offset_of(cells, end))
-  edited = text_of(cells).unannotate(tag => picked.has(tag), range) else panic("the range is valid")
-  expect_cells(edited, cells[..start] + stripped[start..end] + cells[end..])
-  expect text_of(cells).unannotate(tag => picked.has(tag)) == text_of(stripped)
-}
-
-test "unannotate agrees with the model" (cells: List<Cell>, picked: List<Tag>, stretch: Stretch) {
-  (start, end) = stretch.indexes(cells.size)
-  expect_taken_off(cells, picked.first_items(2), start, end)
-}
-
-test "unannotate agrees with the model on every short text" {
-  cells = each(short_texts())
-  for end in 0..=cells.size {
-    for start in 0..=end { expect_taken_off(cells, [:red], start, end) }
   }
 }

@@ -1,238 +1,0 @@
-// How annotate_ranges works: it sorts the new annotations, checks that they nest, and then sweeps
-// along them and the old ones together.
-
-part of annotated
-
-// Returns the entries' indexes in the order that they open. Ties stay in the list's order.
-fn opening_order<A: Equal + Copy + Owned>(entries: [Entry<A>]) -> List<Int> {
-  claim is_opening_order(entries, result)
-
-  entries.sorted_indexes((first, second) => first.range.opens_before(second.range))
-}
-
-fn Range.opens_before(self, other: Range) -> Bool {
-  @start < other.start or (@start == other.start and @end > other.end)
-}
-
-// Returns two entries that overlap with neither containing the other, if there are any. It runs
-// before the text is built, which could take far longer than reading the entries.
-inline fn find_overlap<A: Equal + Copy + Owned>(entries: [Entry<A>], order: [Int]) -> Overlap? {
-  spec is_ready = is_opening_order(entries, order)
-    and every entry in entries { entry.range.start <= entry.range.end }
-  claim if is_ready and result is none { none_cross(entries) }
-  claim if is_ready and result is some(Overlap { first, second }) {
-    first < second < entries.size and entries[first].range.crosses(entries[second].range)
-  }
-
-  // `open` holds the indexes of the entries that haven't ended yet, outermost first.
-  var open = List<Int>()
-  for done, index in order {
-    invariant every i in open { order[..done].has(i) }
-
-    invariant if is_ready {
-      every j in 0..done {
-        every i in 0..j { entries[order[i]].range.nests_with(entries[order[j]].range) }
-      }
-    }
-
-    range = entries[index].range
-    while open.last() is some(last) and entries[last].range.end <= range.start {
-      invariant if is_ready {
-        every j in 0..open.size {
-          every i in 0..j { entries[open[j]].range.end <= entries[open[i]].range.end }
-        }
-      }
-
-      invariant if is_ready {
-        every i in order[..done] { open.has(i) or entries[i].range.end <= range.start }
-      }
-
-      _ = open.pop()
-    }
-
-    if open.last() is some(outer) and entries[outer].range.end < range.end {
-      return Overlap { first: min(outer, index), second: max(outer, index) }
-    }
-
-    open.push(index)
-  }
-
-  none
-}
-
-// Builds a text from two lists of entries. Each of them nests, and is in the order that it opens.
-inline fn interleave_text<A: Equal + Copy + Owned>(
-  plain: Str,
-  existing: [Entry<A>],
-  added: [Entry<A>],
-  innermost: Bool,
-) -> Annotated<A> {
-  spec is_ready = entries_nest(existing, plain) and entries_nest(added, plain)
-  claim if is_ready { result.plain == plain }
-  claim if is_ready {
-    every position, layer in result.layers() {
-      layer == interleaved(covering(existing, position), covering(added, position), innermost)
-    }
-  }
-
-  var text = Annotated<A>.new(), olds = Sweep<A> {}, news = Sweep<A> {}, at = 0
-  while at < plain.size {
-    decreases plain.size - at
-    invariant if is_ready { plain.is_boundary(at) and text.plain == plain.bytes[..at] }
-    invariant if is_ready { olds.is_at(existing, at - 1) and news.is_at(added, at - 1) }
-    invariant if is_ready {
-      text.open_at_end == interleaved(olds.open, news.open, innermost)
-    }
-
-    invariant if is_ready {
-      every position, layer in text.layers() {
-        layer == interleaved(covering(existing, position), covering(added, position), innermost)
-      }
-    }
-
-    spec were_old = olds.open
-    spec were_new = news.open
-    proof if is_ready {
-      covering_is_a_chain(existing, plain, at - 1)
-      covering_is_a_chain(added, plain, at - 1)
-      covering_is_a_chain(existing, plain, at)
-      covering_is_a_chain(added, plain, at)
-    }
-
-    // An old annotation stays open until it ends. A new one also closes when it's inside an old one
-    // that ends here, or has to go inside one that starts here.
-    (old_kept, new_lasting) = (olds.count_lasting(at), news.count_lasting(at))
-    new_unbroken =
-      count_outside(news.open[..new_lasting], olds.open.get(old_kept)?.range, innermost)
-    olds.advance(existing, old_kept, at)
-    news.advance(added, new_lasting, at)
-    new_kept = count_outside(news.open[..new_unbroken], olds.open.get(old_kept)?.range, innermost)
-
-    stop = min(olds.next_change(existing, plain.size), news.next_change(added, plain.size))
-    opened = interleave(olds.open[old_kept..], news.open[new_kept..], innermost)
-    proof if is_ready {
-      interleaved_splits(were_old, old_kept, were_new, new_kept, innermost)
-      interleaved_splits(olds.open, old_kept, news.open, new_kept, innermost)
-      sweep_stays(olds, existing, plain, at, stop)
-      sweep_stays(news, added, plain, at, stop)
-    }
-
-    text.push_run(plain[at..stop], old_kept + new_kept, opened)
-    at = stop
-  }
-
-  text
-}
-
-// Whether a new annotation goes inside an old one, on a character that they both cover.
-fn goes_inside(added: Range, existing: Range, innermost: Bool) -> Bool {
-  innermost or existing.start < added.start or existing.end > added.end
-}
-
-// Returns how many of these nested new annotations go outside an old one, or all if there's none.
-// It counts from the innermost, so that it only visits those that will have to be opened again.
-fn count_outside<A: Equal + Copy + Owned>(
-  news: [Entry<A>],
-  existing: Range?,
-  innermost: Bool,
-) -> Size {
-  claim result <= news.size
-  claim if existing is some(range) {
-    (result == 0 or not is_inside(news[result - 1].range, range, innermost))
-      and every i in result..news.size { is_inside(news[i].range, range, innermost) }
-  } else {
-    result == news.size
-  }
-
-  range = existing else return news.size
-  var count = news.size
-  while count > 0 and goes_inside(news[count - 1].range, range, innermost) { count -= 1 }
-  count
-}
-
-// Merges the old and new annotations of one character, outermost first.
-fn interleave<A: Equal + Copy + Owned>(
-  olds: [Entry<A>],
-  news: [Entry<A>],
-  innermost: Bool,
-) -> List<A> {
-  spec is_ready = is_chain(olds) and is_chain(news)
-  claim if is_ready { result == interleaved(olds, news, innermost) }
-
-  var merged = List<A>(), placed = 0
-  for done, existing in olds {
-    invariant if is_ready { is_cut(olds, done, news, placed, innermost) }
-    invariant if is_ready {
-      merged == interleaved(olds[..done], news[..placed], innermost)
-    }
-
-    while placed < news.size and not goes_inside(news[placed].range, existing.range, innermost) {
-      invariant if is_ready { is_cut(olds, done, news, placed, innermost) }
-
-      merged.push(news[placed].annotation)
-      placed += 1
-    }
-
-    merged.push(existing.annotation)
-  }
-
-  for index in placed..news.size {
-    invariant if is_ready { merged == interleaved(olds, news[..index], innermost) }
-
-    merged.push(news[index].annotation)
-  }
-
-  merged
-}
-
-// A place in a list of entries that nest, and are in the order that they open.
-type Sweep<A: Equal + Copy + Owned> {
-  next: Size = 0,
-  // The entries that cover that place, outermost first.
-  open: List<Entry<A>> = [],
-}
-
-// Returns how many of the open entries carry on past `position`.
-fn Sweep.count_lasting(self, position: Int) -> Size {
-  claim result <= @open.size
-  claim result == 0 or position < @open[result - 1].range.end
-  claim every i in result..@open.size { @open[i].range.end <= position }
-
-  var count = @open.size
-  while count > 0 and @open[count - 1].range.end <= position { count -= 1 }
-  count
-}
-
-// Moves to `position`, where the first `lasting` of the open entries carry on.
-fn Sweep.advance(edit self, entries: [Entry<A>], lasting: Size, position: Int) {
-  spec is_ready = (old self).is_at(entries, position - 1)
-    and are_sorted(entries)
-    and every i, entry in old @open { (i < lasting) == (position < entry.range.end) }
-  require lasting <= @open.size
-  claim if is_ready { @is_at(entries, position) }
-  claim lasting <= @open.size and @open[..lasting] == (old @open)[..lasting]
-  claim if is_ready {
-    every i in lasting..@open.size { @open[i].range.start == position }
-  }
-
-  // Whatever the entries are, the next change is further on.
-  claim @next >= entries.size or position < entries[@next].range.start
-  claim every i in lasting..@open.size { position < @open[i].range.end }
-
-  proof if is_ready {
-    lasting_cover(self, entries, lasting, position - 1, position)
-  }
-
-  @open.truncate(lasting)
-  while @next < entries.size and entries[@next].range.start <= position {
-    if position < entries[@next].range.end { @open.push(entries[@next]) }
-    @next += 1
-  }
-
-  proof if is_ready { later_entries_miss(entries, @next, position) }
-}
-
-// Returns the next offset at which an entry opens or closes, in a text of this size.
-fn Sweep.next_change(self, entries: [Entry<A>], size: Size) -> Int {
-  min(entries.get(@next)?.range.start else size, @open.last()?.range.end else size)
-}
