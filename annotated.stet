@@ -29,14 +29,18 @@ part meaning/cutting
 part meaning/events
 part meaning/internals
 part meaning/layout
+part meaning/listing
 part meaning/replacing
 part meaning/searching
 part meaning/tagging
 part meaning/text
+part meaning/untagging
 part proofs/casing_lemmas
 part proofs/lemmas
+part proofs/listing_lemmas
 part proofs/replacing_lemmas
 part proofs/tagging_lemmas
+part proofs/untagging_lemmas
 
 // An annotation can be of any type that has `==`. It's copied when a cut falls inside it.
 pub type Annotated<A: Equal + Copy + Owned> {

@@ -1,43 +1,6 @@
-// The definitions behind the claims about listing annotations, putting them on and taking them off.
+// The definitions behind the claims about putting annotations on.
 
 part of annotated
-
-// --- Listing ---
-
-// The annotations of the spans that cover a position, in the list's order.
-pub spec fn annotations_over<A: Equal + Copy + Owned>(spans: [Span<A>], position: Int) -> [A] {
-  last = spans.last() else return []
-  before = annotations_over(spans[..spans.size - 1], position)
-  if last.range.covers(position) { before + [last.annotation] } else { before }
-}
-
-// Whether a range that opens later is either after this one or within it.
-pub spec fn Range.nests_with(self, later: Range) -> Bool {
-  @start <= later.start and (@end <= later.start or later.end <= @end)
-}
-
-// Whether the spans nest, and are in the order that they open.
-pub spec fn spans_nest<A: Equal + Copy + Owned>(spans: [Span<A>]) -> Bool {
-  every j in 0..spans.size {
-    every i in 0..j { spans[i].range.nests_with(spans[j].range) }
-  }
-}
-
-// Whether each span's depth is the number that are open when it opens.
-pub spec fn have_their_depths<A: Equal + Copy + Owned>(spans: [Span<A>]) -> Bool {
-  every i, span in spans {
-    span.depth == annotations_over(spans[..i], span.range.start).size
-  }
-}
-
-// Whether the span covers some text, and doesn't just carry on an annotation of the byte before it.
-pub spec fn Annotated.opens(self, span: Span<A>) -> Bool {
-  start = span.range.start
-  0 <= start < span.range.end <= @plain.size
-    and (start == 0 or span.depth >= common_depth(@layers()[start - 1], @layers()[start]))
-}
-
-// --- Putting on ---
 
 // Whether the ranges overlap, and neither contains the other.
 pub spec fn Range.crosses(self, other: Range) -> Bool {
@@ -118,26 +81,4 @@ pub spec fn is_subsequence<A: Equal>(part: [A], whole: [A]) -> Bool {
   last = whole.last() else return false
   is_subsequence(part, whole[..whole.size - 1])
     or (wanted == last and is_subsequence(part[..part.size - 1], whole[..whole.size - 1]))
-}
-
-// --- Taking off ---
-
-// The annotations that aren't picked, in the order that they had.
-pub spec fn unpicked<A: Equal + Copy + Owned>(
-  annotations: [A],
-  is_picked: pure fn(A) -> Bool,
-) -> [A] {
-  annotations.filter(annotation => not is_picked(annotation))
-}
-
-// The layers, each without its picked annotations.
-pub spec fn unpicked_layers<A: Equal + Copy + Owned>(
-  layers: [[A]],
-  is_picked: pure fn(A) -> Bool,
-) -> [[A]] {
-  claim result.size == layers.size
-  claim every i in 0..layers.size { result[i] == unpicked(layers[i], is_picked) }
-
-  last = layers.last() else return []
-  unpicked_layers(layers[..layers.size - 1], is_picked) + [unpicked(last, is_picked)]
 }
