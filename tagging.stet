@@ -1,5 +1,7 @@
 // Puts annotations on ranges of a text. annotate_ranges sorts the new ones, checks that they nest,
 // and then sweeps along them and the old ones together.
+//
+// Throughout, `olds` lists annotations that the text had, and `news` those that are being put on.
 
 part of annotated
 
@@ -44,10 +46,10 @@ pub fn Annotated.annotate_ranges(self, entries: [Entry<A>], innermost: Bool = fa
   @check_ranges(entries, entry => entry.range)
   order = opening_order(entries)
   if find_overlap(entries, order) is some(overlap) { fail overlap }
-  existing = @spans().map(span => span.entry())
-  added = order.map(index => entries[index])
-  prove entries_nest(added, @plain)
-  interleave_text(@plain, existing, added, innermost)
+  olds = @spans().map(span => span.entry())
+  news = order.map(index => entries[index])
+  prove entries_nest(news, @plain)
+  interleave_text(@plain, olds, news, innermost)
 }
 
 // --- Laws ---
@@ -182,58 +184,63 @@ inline fn find_overlap<A: Equal + Copy + Owned>(entries: [Entry<A>], order: [Int
 // Builds a text from two lists of entries. Each of them nests, and is in the order that it opens.
 inline fn interleave_text<A: Equal + Copy + Owned>(
   plain: Str,
-  existing: [Entry<A>],
-  added: [Entry<A>],
+  olds: [Entry<A>],
+  news: [Entry<A>],
   innermost: Bool,
 ) -> Annotated<A> {
-  spec is_ready = entries_nest(existing, plain) and entries_nest(added, plain)
+  spec is_ready = entries_nest(olds, plain) and entries_nest(news, plain)
   claim if is_ready { result.plain == plain }
   claim if is_ready {
     every position, layer in result.layers() {
-      layer == interleaved(covering(existing, position), covering(added, position), innermost)
+      layer == interleaved(covering(olds, position), covering(news, position), innermost)
     }
   }
 
-  var text = Annotated<A>.new(), olds = Sweep<A> {}, news = Sweep<A> {}, at = 0
+  var text = Annotated<A>.new(), old_sweep = Sweep<A> {}, new_sweep = Sweep<A> {}, at = 0
   while at < plain.size {
     decreases plain.size - at
     invariant if is_ready { plain.is_boundary(at) and text.plain == plain.bytes[..at] }
-    invariant if is_ready { olds.is_at(existing, at - 1) and news.is_at(added, at - 1) }
     invariant if is_ready {
-      text.open_at_end == interleaved(olds.open, news.open, innermost)
+      old_sweep.is_at(olds, at - 1) and new_sweep.is_at(news, at - 1)
+    }
+
+    invariant if is_ready {
+      text.open_at_end == interleaved(old_sweep.open, new_sweep.open, innermost)
     }
 
     invariant if is_ready {
       every position, layer in text.layers() {
-        layer == interleaved(covering(existing, position), covering(added, position), innermost)
+        layer == interleaved(covering(olds, position), covering(news, position), innermost)
       }
     }
 
-    spec were_old = olds.open
-    spec were_new = news.open
+    spec were_old = old_sweep.open
+    spec were_new = new_sweep.open
     proof if is_ready {
-      covering_is_a_chain(existing, plain, at - 1)
-      covering_is_a_chain(added, plain, at - 1)
-      covering_is_a_chain(existing, plain, at)
-      covering_is_a_chain(added, plain, at)
+      covering_is_a_chain(olds, plain, at - 1)
+      covering_is_a_chain(news, plain, at - 1)
+      covering_is_a_chain(olds, plain, at)
+      covering_is_a_chain(news, plain, at)
     }
 
     // An old annotation stays open until it ends. A new one also closes when it's inside an old one
     // that ends here, or has to go inside one that starts here.
-    (old_kept, new_lasting) = (olds.count_lasting(at), news.count_lasting(at))
-    new_unbroken =
-      count_outside(news.open[..new_lasting], olds.open.get(old_kept)?.range, innermost)
-    olds.advance(existing, old_kept, at)
-    news.advance(added, new_lasting, at)
-    new_kept = count_outside(news.open[..new_unbroken], olds.open.get(old_kept)?.range, innermost)
+    (old_kept, new_lasting) = (old_sweep.count_lasting(at), new_sweep.count_lasting(at))
+    outermost_ending = old_sweep.open.get(old_kept)?.range
+    new_unbroken = count_outside(new_sweep.open[..new_lasting], outermost_ending, innermost)
 
-    stop = min(olds.next_change(existing, plain.size), news.next_change(added, plain.size))
-    opened = interleave(olds.open[old_kept..], news.open[new_kept..], innermost)
+    old_sweep.advance(olds, old_kept, at)
+    new_sweep.advance(news, new_lasting, at)
+    outermost_starting = old_sweep.open.get(old_kept)?.range
+    new_kept = count_outside(new_sweep.open[..new_unbroken], outermost_starting, innermost)
+
+    stop = min(old_sweep.next_change(olds, plain.size), new_sweep.next_change(news, plain.size))
+    opened = interleave(old_sweep.open[old_kept..], new_sweep.open[new_kept..], innermost)
     proof if is_ready {
       interleaved_splits(were_old, old_kept, were_new, new_kept, innermost)
-      interleaved_splits(olds.open, old_kept, news.open, new_kept, innermost)
-      sweep_stays(olds, existing, plain, at, stop)
-      sweep_stays(news, added, plain, at, stop)
+      interleaved_splits(old_sweep.open, old_kept, new_sweep.open, new_kept, innermost)
+      sweep_stays(old_sweep, olds, plain, at, stop)
+      sweep_stays(new_sweep, news, plain, at, stop)
     }
 
     text.push_run(plain[at..stop], old_kept + new_kept, opened)
@@ -244,26 +251,26 @@ inline fn interleave_text<A: Equal + Copy + Owned>(
 }
 
 // Whether a new annotation goes inside an old one, on a character that they both cover.
-fn goes_inside(added: Range, existing: Range, innermost: Bool) -> Bool {
-  innermost or existing.start < added.start or existing.end > added.end
+fn goes_inside(new_range: Range, old_range: Range, innermost: Bool) -> Bool {
+  innermost or old_range.start < new_range.start or old_range.end > new_range.end
 }
 
 // Returns how many of these nested new annotations go outside an old one, or all if there's none.
 // It counts from the innermost, so that it only visits those that will have to be opened again.
 fn count_outside<A: Equal + Copy + Owned>(
   news: [Entry<A>],
-  existing: Range?,
+  old_range: Range?,
   innermost: Bool,
 ) -> Size {
   claim result <= news.size
-  claim if existing is some(range) {
+  claim if old_range is some(range) {
     (result == 0 or not is_inside(news[result - 1].range, range, innermost))
       and every i in result..news.size { is_inside(news[i].range, range, innermost) }
   } else {
     result == news.size
   }
 
-  range = existing else return news.size
+  range = old_range else return news.size
   var count = news.size
   while count > 0 and goes_inside(news[count - 1].range, range, innermost) { count -= 1 }
   count
@@ -279,20 +286,20 @@ fn interleave<A: Equal + Copy + Owned>(
   claim if is_ready { result == interleaved(olds, news, innermost) }
 
   var merged = List<A>(), placed = 0
-  for done, existing in olds {
+  for done, old_entry in olds {
     invariant if is_ready { is_cut(olds, done, news, placed, innermost) }
     invariant if is_ready {
       merged == interleaved(olds[..done], news[..placed], innermost)
     }
 
-    while placed < news.size and not goes_inside(news[placed].range, existing.range, innermost) {
+    while placed < news.size and not goes_inside(news[placed].range, old_entry.range, innermost) {
       invariant if is_ready { is_cut(olds, done, news, placed, innermost) }
 
       merged.push(news[placed].annotation)
       placed += 1
     }
 
-    merged.push(existing.annotation)
+    merged.push(old_entry.annotation)
   }
 
   for index in placed..news.size {

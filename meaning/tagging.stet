@@ -51,8 +51,8 @@ pub spec fn covering<A: Equal + Copy + Owned>(entries: [Entry<A>], position: Int
 }
 
 // Whether a new annotation belongs inside an old one, on a character that they both cover.
-pub spec fn is_inside(added: Range, existing: Range, innermost: Bool) -> Bool {
-  innermost or not added.contains(existing)
+pub spec fn is_inside(new_range: Range, old_range: Range, innermost: Bool) -> Bool {
+  innermost or not new_range.contains(old_range)
 }
 
 // One character's old and new annotations, merged without changing the order of either.
@@ -64,13 +64,13 @@ pub spec fn interleaved<A: Equal + Copy + Owned>(
   decreases olds.size + news.size
   claim result.size == olds.size + news.size
 
-  if news.last() is some(added)
-      and (olds.size == 0 or is_inside(added.range, olds[olds.size - 1].range, innermost)) {
-    return interleaved(olds, news[..news.size - 1], innermost) + [added.annotation]
+  if news.last() is some(new_entry)
+      and (olds.size == 0 or is_inside(new_entry.range, olds[olds.size - 1].range, innermost)) {
+    return interleaved(olds, news[..news.size - 1], innermost) + [new_entry.annotation]
   }
 
-  existing = olds.last() else return []
-  interleaved(olds[..olds.size - 1], news, innermost) + [existing.annotation]
+  old_entry = olds.last() else return []
+  interleaved(olds[..olds.size - 1], news, innermost) + [old_entry.annotation]
 }
 
 // Whether `whole` has all of `part` in the same order, perhaps with others among them.
