@@ -48,19 +48,21 @@ inline fn Annotated.append_unpicked(
     @layers() == (old self).layers() + unpicked_layers(source.layers()[start..end], is_picked)
   }
 
-  // Across each end of the range, only the annotations outside the first picked one stay open.
-  reader.written = reader.open[..reader.written].find_where(is_picked) else reader.written
+  reader.cross_range_edge(is_picked)
 
-  // Of the reader's first n annotations, left[n] aren't picked.
-  var left = List.filled_by(reader.written + 1, count => count), at = start
+  // Of the reader's first n annotations, unpicked_counts[n] aren't picked.
+  var unpicked_counts = List.filled_by(reader.written + 1, count => count), at = start
   while at < end {
     decreases end - at
     invariant if is_ready {
       start <= at <= end and source.plain.is_boundary(at) and reader.can_reach(source.runs, at)
     }
 
-    invariant left.size == reader.written + 1
-    invariant every n, count in left { count == unpicked(reader.open[..n], is_picked).size }
+    invariant unpicked_counts.size == reader.written + 1
+    invariant every n, count in unpicked_counts {
+      count == unpicked(reader.open[..n], is_picked).size
+    }
+
     invariant if is_ready {
       unpicked(reader.open[..reader.written], is_picked).is_prefix_of(@open_at_end)
     }
@@ -71,17 +73,20 @@ inline fn Annotated.append_unpicked(
     }
 
     reader.seek(source.runs, at)
-    left.truncate(reader.written + 1)
-    kept = left[reader.written]
+    unpicked_counts.truncate(reader.written + 1)
+    kept = unpicked_counts[reader.written]
     var opened = List<A>()
     for depth in reader.written..reader.open.size {
-      invariant left.size == depth + 1
-      invariant every n, count in left { count == unpicked(reader.open[..n], is_picked).size }
+      invariant unpicked_counts.size == depth + 1
+      invariant every n, count in unpicked_counts {
+        count == unpicked(reader.open[..n], is_picked).size
+      }
+
       invariant unpicked(reader.open[..depth], is_picked)
         == unpicked(reader.open[..reader.written], is_picked) + opened
 
       if not is_picked(reader.open[depth]) { opened.push(reader.open[depth]) }
-      left.push(kept + opened.size)
+      unpicked_counts.push(kept + opened.size)
     }
 
     stop = min(end, source.run_end(reader.next_run - 1))
@@ -92,6 +97,12 @@ inline fn Annotated.append_unpicked(
   }
 
   spec written = reader.open[..reader.written]
-  reader.written = reader.open[..reader.written].find_where(is_picked) else reader.written
+  reader.cross_range_edge(is_picked)
   proof unpicked_keeps_prefix(written, reader.written, is_picked)
+}
+
+// Call this at each edge of the range that's being untagged. A picked annotation is on just one
+// side of that edge, so only those outside the first picked one can stay open across it.
+inline fn Reader.cross_range_edge(edit self, is_picked: pure fn(A) -> Bool) {
+  @written = @open[..@written].find_where(is_picked) else @written
 }
